@@ -1,0 +1,16 @@
+# Notes
+
+## Open questions about the spec
+- **Which day lists an opening that runs past midnight?** The spec lists openings by day, and also never splits one. Here every day that an opening touches lists it whole, so no open day looks closed. Each band also has one list for the whole range, which has each opening once.
+- **What if the next day is outside the range, or missing?** The opening stops at 23:59, and the caller can ask whether it was cut off there. The same goes for one that starts at 00:00. Following it past the range might never end, since a band can stay open for good.
+- **Does "a long path" mean the long way round the Earth?** It's read as "a distant station", so a path takes the short way unless the caller asks for the long one.
+- **Which model, and which fraction?** The spec names neither. The model is this package's own, and the optimum is the customary 85% of the maximum.
+
+## Rules that must always hold
+1. A band is shown open in a minute only if its frequency is at or above that minute's lowest frequency, and at or below its optimum.
+2. No open minute is left out, for any band or day that I asked about.
+3. A band's openings are in order, and no two overlap or touch.
+4. An opening that runs past midnight is one opening, and is never split.
+5. A day with no indices is shown as missing. It's never filled in, and never shown as open or as closed.
+6. A search never changes my table of indices.
+7. The optimum is always the same fraction of the maximum.
