@@ -1,0 +1,69 @@
+// Minutes of UTC, and the runs of them in which a band is open.
+
+import time { Date }
+
+pub const minutes_per_day = 1440
+
+// Minutes since midnight UTC, so 0 is 00:00 and 1439 is 23:59.
+pub type MinuteOfDay = Int where 0 <= it < minutes_per_day
+
+// One whole minute. It prints as 2027-01-07 22:05.
+pub data UtcMinute { date: Date, minute: MinuteOfDay }
+
+pub UtcMinute is Shown {
+  fn text(self) -> Text { "{@date} {@clock()}" }
+}
+
+// The time of day alone, as in 22:05.
+pub fn UtcMinute.clock(self) -> Text { "{(@minute / 60).zero_pad(2)}:{(@minute % 60).zero_pad(2)}" }
+
+// Minutes since the start of 1970. Midnight is no special case in this count, which is why an
+// opening runs straight through it.
+pub fn UtcMinute.number(self) -> Int { @date.day_number() * minutes_per_day + @minute }
+
+// A run of open minutes, which includes both `first` and `last`. They may be on different days.
+pub data Opening { first: UtcMinute, last: UtcMinute }
+
+pub Opening is Shown {
+  fn text(self) -> Text { "{@first} to {@last}" }
+}
+
+// How many minutes the opening lasts.
+pub fn Opening.minutes(self) -> Int { @last.number() - @first.number() + 1 }
+
+pub fn Opening.has(self, at: UtcMinute) -> Bool { @first.number() <= at.number() <= @last.number() }
+
+// Whether one of the openings has this minute.
+pub spec fn covers(openings: [Opening], at: UtcMinute) -> Bool {
+  any opening in openings { opening.has(at) }
+}
+
+// The openings are in order, none is empty, and there's a closed minute between any two.
+pub spec fn are_sorted_and_apart(openings: [Opening]) -> Bool {
+  (every opening in openings { opening.first.number() <= opening.last.number() })
+    and every j in 0..openings.size {
+      every i in 0..j { openings[i].last.number() + 1 < openings[j].first.number() }
+    }
+}
+
+// Every opening is over before the minute with this number.
+pub spec fn end_before(openings: [Opening], number: Int) -> Bool {
+  every opening in openings { opening.last.number() < number }
+}
+
+// Adds an open minute that's later than all the others. It extends the latest opening if it comes
+// right after it, and otherwise starts a new one.
+pub fn add_minute(edit openings: List<Opening>, at: UtcMinute) {
+  proved require are_sorted_and_apart(openings), end_before(openings, at.number())
+
+  claim are_sorted_and_apart(openings) and end_before(openings, at.number() + 1)
+  claim every other: UtcMinute {
+    covers(openings, other) == (covers(old openings, other) or other.number() == at.number())
+  }
+
+  if edit openings.last() is some(latest) and latest.last.number() + 1 == at.number() {
+    latest.last = at
+  } else {
+    openings.push(Opening { first: at, last: at })
+  }
+}
