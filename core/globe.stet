@@ -1,0 +1,76 @@
+// Places on a spherical Earth, and the hops that a signal makes between two of them.
+
+import math { tau }
+import vectors { Vec3 }
+
+const earth_radius_km = 6371.0
+
+// A hop this long leaves the ground at about 1.5 degrees, which is as low as antennas reach.
+const longest_hop_km = 3500.0
+
+// Ends within this angle (about 6 mm) of being the same or opposite give no direction to go in.
+const smallest_angle = 1e-9
+
+// Degrees north of the equator.
+pub type Latitude = F64 where -90.0 <= it <= 90.0
+
+// Degrees east of Greenwich.
+pub type Longitude = F64 where -180.0 <= it <= 180.0
+
+pub data Place { latitude: Latitude, longitude: Longitude }
+
+// Which way round the great circle a signal goes.
+pub type Route = short | long
+
+// The ends are opposite each other, or the same on the long route. Every direction then leads
+// there, and each has other openings, so to pick one would be a guess.
+pub data NoSingleRoute {}
+
+pub NoSingleRoute is Shown {
+  fn text(self) -> Text {
+    "every great circle joins those ends, so move one of them a little"
+  }
+}
+
+// A great circle between two places, which a signal covers in hops of equal length.
+pub type RadioPath { pub readonly distance_km: F64, midpoints: List<Vec3<F64>> }
+  where midpoints.size >= 1
+
+pub fn RadioPath.new(from: Place, to: Place, route: Route = :short) -> RadioPath
+    fails NoSingleRoute {
+  start = direction(from.latitude, from.longitude)
+  end = direction(to.latitude, to.longitude)
+  axis = start.cross(end)
+  if axis.length() < smallest_angle {
+    if start.dot(end) < 0.0 or route is :long { fail NoSingleRoute {} }
+    return RadioPath { distance_km: 0.0, midpoints: [start] }
+  }
+
+  // The long route turns the other way about the same axis, so its angle is negative.
+  short_angle = axis.length().atan2(start.dot(end))
+  angle = match route {
+    :short => short_angle
+    :long => short_angle - tau
+  }
+
+  distance_km = angle.abs() * earth_radius_km
+  hops = (distance_km / longest_hop_km).ceil().to_int(1, 12)
+    else panic("12 hops go all the way round the Earth")
+
+  ahead = axis.scale(1.0 / axis.length()).cross(start)
+  midpoints = List.filled_by(hops, hop => {
+    turned = angle * (F64(hop) + 0.5) / F64(hops)
+    start.scale(turned.cos()) + ahead.scale(turned.sin())
+  })
+
+  RadioPath { distance_km, midpoints }
+}
+
+pub fn RadioPath.hops(self) -> Int { @midpoints.size }
+
+// The unit vector from the Earth's center to a place, in degrees. Its z points north.
+pub fn direction(latitude: F64, longitude: F64) -> Vec3<F64> {
+  north = latitude.to_radians()
+  east = longitude.to_radians()
+  Vec3 { x: north.cos() * east.cos(), y: north.cos() * east.sin(), z: north.sin() }
+}

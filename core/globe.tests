@@ -1,0 +1,72 @@
+const london = Place { latitude: 51.507, longitude: -0.128 }
+const new_york = Place { latitude: 40.713, longitude: -74.006 }
+const sydney = Place { latitude: -33.869, longitude: 151.209 }
+
+fn on_equator(longitude: Longitude) -> Place { Place { latitude: 0.0, longitude } }
+
+fn is_at(point: Vec3<F64>, latitude: F64, longitude: F64) -> Bool {
+  (point - direction(latitude, longitude)).length() < 1e-9
+}
+
+test "distances agree with the published ones" {
+  expect RadioPath(london, new_york).distance_km.is_near(5570.0, 2.0)
+  expect RadioPath(london, sydney).distance_km.is_near(16_994.0, 2.0)
+  expect RadioPath(london, sydney, :long).distance_km.is_near(23_036.0, 2.0)
+}
+
+test "a path takes the fewest hops of up to 3,500 km" {
+  expect RadioPath(on_equator(0.0), on_equator(31.4)).hops() == 1
+  expect RadioPath(on_equator(0.0), on_equator(31.5)).hops() == 2
+  expect RadioPath(on_equator(0.0), on_equator(0.001), :long).hops() == 12
+}
+
+test "the short route crosses the date line" {
+  path = RadioPath(on_equator(160.0), on_equator(-160.0))
+  expect path.hops() == 2
+  expect is_at(path.midpoints[0], 0.0, 170.0) and is_at(path.midpoints[1], 0.0, -170.0)
+}
+
+test "the short route crosses a pole" {
+  path = RadioPath(
+    Place { latitude: 80.0, longitude: 10.0 },
+    Place { latitude: 80.0, longitude: -170.0 },
+  )
+  expect path.hops() == 1 and is_at(path.midpoints[0], 90.0, 0.0)
+}
+
+test "the long route sets off the other way" {
+  path = RadioPath(on_equator(0.0), on_equator(60.0), :long)
+  expect path.hops() == 10
+  expect is_at(path.midpoints[0], 0.0, -15.0) and is_at(path.midpoints[9], 0.0, 75.0)
+}
+
+test "a path to the same place goes straight up and down" {
+  path = RadioPath(on_equator(180.0), on_equator(-180.0))
+  expect path.distance_km == 0.0 and path.hops() == 1 and is_at(path.midpoints[0], 0.0, 180.0)
+}
+
+test "ends that every great circle joins are refused" {
+  opposite = Place { latitude: -51.507, longitude: 179.872 }
+  expect RadioPath(london, opposite, each(Route.all)) fails NoSingleRoute {}
+  expect RadioPath(london, london, :long) fails NoSingleRoute {}
+  expect RadioPath(london, Place { ..opposite, latitude: -51.506 }) succeeds
+}
+
+test "a place off the globe is refused" {
+  expect Latitude.of(90.1) is none and Longitude.of(-180.1) is none
+  expect Latitude.of(F64.nan()) is none and Longitude.of(F64.nan()) is none
+}
+
+test "both stations see the same path" (from: Place, to: Place, route: Route) {
+  out = RadioPath(from, to, route) catch _ {
+    expect RadioPath(to, from, route) fails NoSingleRoute {}
+    return
+  }
+
+  back = RadioPath(to, from, route)
+  expect out.distance_km.is_near(back.distance_km, 1e-6) and out.hops() == back.hops()
+  for hop, point in out.midpoints {
+    expect point.length().is_near(1.0, 1e-9)
+    expect (point - back.midpoints[back.hops() - 1 - hop]).length() < 1e-6
+  }
+}
