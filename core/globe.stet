@@ -74,3 +74,10 @@ pub fn direction(latitude: F64, longitude: F64) -> Vec3<F64> {
   east = longitude.to_radians()
   Vec3 { x: north.cos() * east.cos(), y: north.cos() * east.sin(), z: north.sin() }
 }
+
+// The point at the same latitude that's this many degrees further east.
+pub fn turned_east(point: Vec3<F64>, degrees: F64) -> Vec3<F64> {
+  cos = degrees.to_radians().cos()
+  sin = degrees.to_radians().sin()
+  Vec3 { x: point.x * cos - point.y * sin, y: point.x * sin + point.y * cos, z: point.z }
+}

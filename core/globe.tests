@@ -1,6 +1,4 @@
-const london = Place { latitude: 51.507, longitude: -0.128 }
-const new_york = Place { latitude: 40.713, longitude: -74.006 }
-const sydney = Place { latitude: -33.869, longitude: 151.209 }
+import ./helpers { london, new_york, sydney }
 
 fn on_equator(longitude: Longitude) -> Place { Place { latitude: 0.0, longitude } }
 

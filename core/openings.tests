@@ -1,6 +1,4 @@
-fn utc(date: Str, minute: MinuteOfDay) -> UtcMinute {
-  UtcMinute { date: Date.parse(date) else panic("that's a date"), minute }
-}
+import ./helpers { utc }
 
 fn joined(minutes: [UtcMinute]) -> List<Opening> {
   var openings = List<Opening>()
