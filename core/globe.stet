@@ -33,7 +33,7 @@ pub NoSingleRoute is Shown {
 }
 
 // A great circle between two places, which a signal covers in hops of equal length.
-pub type RadioPath { pub readonly distance_km: F64, midpoints: List<Vec3<F64>> }
+pub type RadioPath { pub readonly distance_km: F64, internal midpoints: List<Vec3<F64>> }
   where midpoints.size >= 1
 
 pub fn RadioPath.new(from: Place, to: Place, route: Route = :short) -> RadioPath
@@ -67,6 +67,16 @@ pub fn RadioPath.new(from: Place, to: Place, route: Route = :short) -> RadioPath
 }
 
 pub fn RadioPath.hops(self) -> Int { @midpoints.size }
+
+// The secant of the angle at which each hop meets a layer, if it's reflected at `peak_km`. It's 1
+// for a signal that goes straight up, and grows as the hop gets longer and flatter.
+internal fn RadioPath.slant(self, peak_km: F64, layer_km: F64) -> F64 {
+  half_hop = @distance_km / F64(2 * @hops()) / earth_radius_km
+  rise = half_hop.cos() - earth_radius_km / (earth_radius_km + peak_km)
+  elevation = rise.atan2(half_hop.sin())
+  sine = elevation.cos() * earth_radius_km / (earth_radius_km + layer_km)
+  1.0 / (1.0 - sine * sine).sqrt()
+}
 
 // The unit vector from the Earth's center to a place, in degrees. Its z points north.
 pub fn direction(latitude: F64, longitude: F64) -> Vec3<F64> {

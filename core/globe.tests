@@ -68,3 +68,10 @@ test "both stations see the same path" (from: Place, to: Place, route: Route) {
     expect (point - back.midpoints[back.hops() - 1 - hop]).length() < 1e-6
   }
 }
+
+test "a hop's slant is 1 straight up, and the customary 3.3 at 3,000 km" {
+  expect RadioPath(london, london).slant(300.0, 300.0).is_near(1.0, 1e-9)
+  path = RadioPath(on_equator(0.0), on_equator(26.98))
+  expect path.slant(300.0, 300.0).is_near(3.28, 0.01)
+  expect path.slant(300.0, 100.0) > path.slant(300.0, 300.0)
+}
