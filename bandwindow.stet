@@ -1,3 +1,123 @@
 // Finds the UTC minutes in which each amateur band is open over a radio path.
+//
+// A band is open in a minute if its frequency is at or above the path's lowest usable frequency,
+// and at or below its optimum. Start with `search`.
 
 pub module
+
+import time { Date }
+import ./core/days
+import ./core/globe
+import ./core/ionosphere
+import ./core/openings { are_sorted_and_apart, covers }
+import ./core/scan { Reading, is_open, is_usable }
+
+pub type Latitude = globe.Latitude
+pub type Longitude = globe.Longitude
+pub type Place = globe.Place
+pub type Route = globe.Route
+pub type RadioPath = globe.RadioPath
+pub type NoSingleRoute = globe.NoSingleRoute
+
+pub type Megahertz = ionosphere.Megahertz
+pub type SolarFlux = ionosphere.SolarFlux
+pub type AIndex = ionosphere.AIndex
+pub type Indices = ionosphere.Indices
+pub type Limits = ionosphere.Limits
+
+pub type MinuteOfDay = openings.MinuteOfDay
+pub type UtcMinute = openings.UtcMinute
+pub type Opening = openings.Opening
+
+pub type Day = days.Day
+pub type Outlook = days.Outlook
+
+// A band is judged by one frequency, so give the one that you'd call on.
+pub data Band { name: Text, frequency: Megahertz } where frequency > 0
+
+// What a search found for one band.
+pub type Forecast {
+  pub readonly band: Band,
+
+  // Each opening in the whole range, once and in order.
+  pub readonly openings: List<Opening>,
+
+  // Each date in the range, in order.
+  pub readonly days: List<Day>,
+}
+  claim are_sorted_and_apart(@openings)
+  claim every day in @days { day.lists_its_share(@openings) }
+
+// The last date is before the first. An empty answer would look as if no band ever opened.
+pub data BackwardDates { first: Date, last: Date }
+
+pub BackwardDates is Shown {
+  fn text(self) -> Text { "the last date, {@last}, is before the first, {@first}" }
+}
+
+// Returns a forecast for each band, in the order given, from `first` through `last`.
+//
+// `lookup` returns a date's indices, or none if it has none. It's asked once for each date, in
+// order. It may read a table, but can't change one. If it fails, the search fails in the same way.
+pub fn search<E>(
+  path: RadioPath,
+  first: Date,
+  last: Date,
+  bands: [Band],
+  lookup: readonly fn(Date) -> Indices? fails E,
+) -> List<Forecast> fails BackwardDates | E {
+  claim succeeds == (first <= last and every date in first.through(last) { lookup(date) returns _ })
+  claim if succeeds { result.map(forecast => forecast.band) == bands }
+
+  // Each date is reported, and is missing exactly if the lookup has nothing for it.
+  claim if succeeds {
+    every forecast in result {
+      forecast.days.map(day => day.date) == first.through(last)
+        and every day in forecast.days { (day.outlook is :missing) == (lookup(day.date) is none) }
+    }
+  }
+
+  // A minute is in an opening exactly if the band is usable then, by that date's own indices.
+  claim if succeeds {
+    every forecast in result {
+      every at: UtcMinute {
+        covers(forecast.openings, at)
+          == (first <= at.date <= last
+            and lookup(at.date) is some(indices)
+            and is_usable(path, indices, at, forecast.band.frequency))
+      }
+    }
+  }
+
+  if last < first { fail BackwardDates { first, last } }
+  readings = first.through(last).map(date => Reading { date, indices: lookup(date) })
+  forecasts(path, readings, bands)
+}
+
+fn forecasts(path: RadioPath, readings: [Reading], bands: [Band]) -> List<Forecast> {
+  proved require scan.are_consecutive(readings)
+
+  claim result.size == bands.size
+  claim every i, forecast in result {
+    forecast.band == bands[i] and forecast.days.size == readings.size
+  }
+
+  claim every forecast in result {
+    every i, day in forecast.days {
+      day.date == readings[i].date and (day.outlook is :missing) == (readings[i].indices is none)
+    }
+  }
+
+  claim every forecast in result {
+    every at: UtcMinute {
+      covers(forecast.openings, at) == is_open(path, readings, at, forecast.band.frequency)
+    }
+  }
+
+  found = scan.scan(path, readings, bands.map(band => band.frequency))
+  List.filled_by(bands.size, i => Forecast {
+    band: bands[i],
+    openings: found[i],
+    days: readings.map(reading => days.day_of(reading, found[i])),
+  })
+}

@@ -19,7 +19,11 @@ pub fn UtcMinute.clock(self) -> Text { "{(@minute / 60).zero_pad(2)}:{(@minute %
 
 // Minutes since the start of 1970. Midnight is no special case in this count, which is why an
 // opening runs straight through it.
-pub fn UtcMinute.number(self) -> Int { @date.day_number() * minutes_per_day + @minute }
+pub fn UtcMinute.number(self) -> Int {
+  claim result * 60_000_000 == (@date.start_of_day() + @minute * 1m).micros()
+
+  @date.day_number() * minutes_per_day + @minute
+}
 
 // A run of open minutes, which includes both `first` and `last`. They may be on different days.
 pub data Opening { first: UtcMinute, last: UtcMinute }

@@ -10,6 +10,12 @@ import ./openings {
 // What the lookup said about one date.
 pub data Reading { date: Date, indices: Indices? }
 
+pub spec fn are_consecutive(readings: [Reading]) -> Bool {
+  every i, reading in readings {
+    reading.date.day_number() == readings[0].date.day_number() + i
+  }
+}
+
 // The rule for when a frequency is open, on a day that has these indices.
 pub spec fn is_usable(
   path: RadioPath,
@@ -37,9 +43,7 @@ pub spec fn is_open(
 
 // Returns the openings of each frequency.
 pub fn scan(path: RadioPath, readings: [Reading], frequencies: [Megahertz]) -> List<List<Opening>> {
-  proved require every i, reading in readings {
-    reading.date.day_number() == readings[0].date.day_number() + i
-  }
+  proved require are_consecutive(readings)
 
   claim result.size == frequencies.size
   claim every found in result { are_sorted_and_apart(found) }

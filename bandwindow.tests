@@ -1,0 +1,153 @@
+import system { FakeLog }
+import ./core/helpers { day, london, new_york, utc }
+
+const quiet = Indices { solar_flux: 150, a_index: 5 }
+const eighty = Band { name: "80 m", frequency: 3.6 }
+const twenty = Band { name: "20 m", frequency: 14.1 }
+const six = Band { name: "6 m", frequency: 50.1 }
+
+fn atlantic() -> RadioPath { RadioPath(london, new_york) }
+
+fn listed(reported: Day) -> List<Opening> {
+  :openings(found) = reported.outlook else panic("that day has indices")
+  found
+}
+
+test "a night's opening is listed whole under both of its days" {
+  forecast = search(atlantic(), day("2027-12-31"), day("2028-01-01"), [eighty], _ => quiet)[0]
+  [dawn, night, dusk] = forecast.openings else panic("two days have parts of three nights")
+  expect night.first.date == day("2027-12-31") and night.last.date == day("2028-01-01")
+  expect listed(forecast.days[0]) == [dawn, night] and listed(forecast.days[1]) == [night, dusk]
+}
+
+test "a band that never closes has one opening, which every day lists" {
+  thirty = Band { name: "30 m", frequency: 10.1 }
+  forecast = search(atlantic(), day("2027-01-07"), day("2027-01-10"), [thirty], _ => quiet)[0]
+  expect forecast.openings
+    == [Opening { first: utc("2027-01-07", 0), last: utc("2027-01-10", 1439) }]
+  expect forecast.days.size == 4 and forecast.days.all(each => listed(each) == forecast.openings)
+}
+
+test "a missing day is told apart from a closed one, and isn't filled in from its neighbors" {
+  known = Map.of_pairs([(day("2027-01-07"), quiet), (day("2027-01-09"), quiet)])
+  [closed, open] = search(
+    atlantic(),
+    day("2027-01-07"),
+    day("2027-01-09"),
+    [six, eighty],
+    date => known.get(date),
+  ) else panic("two were asked for")
+
+  expect closed.days.map(each => each.outlook) == [:openings([]), :missing, :openings([])]
+  expect open.days[1] == Day { date: day("2027-01-08"), outlook: :missing }
+  expect open.openings.size == 4
+  expect open.openings.all(opening => opening.first.date == opening.last.date)
+}
+
+test "a lookup with nothing in it leaves every day missing" {
+  forecast = search(atlantic(), day("2027-01-07"), day("2027-01-08"), [twenty], _ => none)[0]
+  expect forecast.openings.is_empty()
+  expect forecast.days.map(each => each.outlook) == [:missing, :missing]
+}
+
+test "bands come back in the order given, with repeats" {
+  bands = [twenty, eighty, twenty]
+  found = search(atlantic(), day("2027-01-07"), day("2027-01-07"), bands, _ => quiet)
+  expect found.map(forecast => forecast.band) == bands and found[0] == found[2]
+  expect search(atlantic(), day("2027-01-07"), day("2027-01-07"), [], _ => quiet).is_empty()
+}
+
+test "the calendar's first and last days can be searched" {
+  date = day(each("0000-01-01", "9999-12-31"))
+  forecast = search(atlantic(), date, date, [eighty], _ => quiet)[0]
+  expect forecast.days.size == 1 and listed(forecast.days[0]).size == 2
+}
+
+test "dates in the wrong order are refused" {
+  first = day("2027-01-08")
+  last = day("2027-01-07")
+  expect search(atlantic(), first, last, [twenty], _ => quiet) fails BackwardDates { first, last }
+}
+
+test "the lookup is asked once for each date, in order, however many bands there are"
+    with Log = FakeLog.new() {
+  _ = search(atlantic(), day("2027-02-27"), day("2027-03-01"), [eighty, twenty], date => {
+    Log.line("{date.month}/{date.day}")
+    quiet
+  })
+
+  expect Log.lines == ["2/27", "2/28", "3/1"]
+}
+
+data Unreadable { date: Date }
+
+test "a lookup's failure is passed on, and isn't taken for a missing day" {
+  broken = day("2027-01-08")
+  expect search(atlantic(), day("2027-01-07"), day("2027-01-09"), [twenty], date => {
+    if date == broken { fail Unreadable { date } }
+    quiet
+  }) fails Unreadable { date: broken }
+}
+
+// Generated numbers are rarely typical, so these keep to values at which bands open and close.
+data Weather { flux_above_minimum: u8, a_index: u8 }
+type FewDays = List<Weather?> where 1 <= it.size <= 4
+type Kilohertz = Int where 1500 <= it <= 30_000
+
+// This marks each minute by the spec's words, and only then looks for where the runs start and end.
+fn plain_openings(
+  path: RadioPath,
+  by_date: Map<Date, Indices>,
+  dates: [Date],
+  frequency: Megahertz,
+) -> List<Opening> {
+  var minutes = List<(UtcMinute, Bool)>()
+  for date in dates {
+    for minute in 0..24 * 60 {
+      at = UtcMinute { date, minute }
+      limits = by_date.get(date).map(indices => ionosphere.limits_at(path, indices, at))
+      minutes.push(
+        (at, limits is some(known) and frequency >= known.lowest and frequency <= known.optimum)
+      )
+    }
+  }
+
+  var firsts = List<UtcMinute>(), lasts = List<UtcMinute>()
+  for i, (at, is_marked) in minutes {
+    if is_marked and (i == 0 or not minutes[i - 1].1) { firsts.push(at) }
+    if is_marked and (i == minutes.size - 1 or not minutes[i + 1].1) { lasts.push(at) }
+  }
+
+  List.filled_by(firsts.size, i => Opening { first: firsts[i], last: lasts[i] })
+}
+
+test "a search agrees with marking every minute" (
+  from: Place,
+  to: Place,
+  route: Route,
+  days_since_1970: u16,
+  weathers: FewDays,
+  kilohertz: Kilohertz,
+) {
+  path = RadioPath(from, to, route) catch _ { return }
+  dates = List.filled_by(weathers.size, i => Date.from_day_number(days_since_1970 + i))
+  var by_date = Map<Date, Indices>()
+  for i, weather in weathers {
+    if weather is some(known) {
+      by_date[dates[i]] = Indices {
+        solar_flux: 64 + Int(known.flux_above_minimum),
+        a_index: known.a_index / 4,
+      }
+    }
+  }
+
+  bands = [eighty, twenty, Band { name: "any", frequency: Megahertz.units(kilohertz) }]
+  for forecast in search(path, dates[0], dates[dates.size - 1], bands, date => by_date.get(date)) {
+    expected = plain_openings(path, by_date, dates, forecast.band.frequency)
+    expect forecast.openings == expected
+    expect forecast.days == dates.map(date => {
+      reaching = expected.filter(opening => opening.first.date <= date <= opening.last.date)
+      Day { date, outlook: if by_date.has(date) { :openings(reaching) } else { :missing } }
+    })
+  }
+}

@@ -1,0 +1,40 @@
+// Lists a band's openings day by day.
+
+import time { Date }
+import ./openings { Opening, are_sorted_and_apart }
+import ./scan { Reading }
+
+// A day is `missing` if the lookup had no indices for it. Otherwise it has each opening that
+// reaches into it, whole, so one that runs past midnight is under both days. With none, the band is
+// closed.
+pub type Outlook = missing | openings(List<Opening>)
+
+pub data Day { date: Date, outlook: Outlook }
+
+// Whether any of the opening's minutes is on this date.
+pub spec fn reaches(opening: Opening, date: Date) -> Bool {
+  opening.first.date.day_number() <= date.day_number() <= opening.last.date.day_number()
+}
+
+// The day is missing, or else lists just those of all the openings that reach it, in order.
+pub spec fn Day.lists_its_share(self, all: [Opening]) -> Bool {
+  if @outlook is :openings(listed) {
+    are_sorted_and_apart(listed) and every opening: Opening {
+      listed.has(opening) == (all.has(opening) and reaches(opening, @date))
+    }
+  }
+}
+
+pub fn day_of(reading: Reading, all: [Opening]) -> Day {
+  proved require are_sorted_and_apart(all)
+
+  claim result.date == reading.date and (result.outlook is :missing) == (reading.indices is none)
+  claim result.lists_its_share(all)
+
+  if reading.indices is none { return Day { date: reading.date, outlook: :missing } }
+
+  today = reading.date.day_number()
+  from = all.partition_point(opening => opening.last.date.day_number() < today)
+  to = all.partition_point(opening => opening.first.date.day_number() <= today)
+  Day { date: reading.date, outlook: :openings(copy all[from..to]) }
+}
