@@ -9,7 +9,7 @@ import time { Date }
 import ./core/days
 import ./core/globe
 import ./core/ionosphere
-import ./core/openings { are_sorted_and_apart, covers }
+import ./core/openings { are_sorted_and_apart, covers, minutes_per_day }
 import ./core/scan { Reading, is_open, is_usable }
 
 pub type Latitude = globe.Latitude
@@ -47,6 +47,22 @@ pub type Forecast {
 }
   claim are_sorted_and_apart(@openings)
   claim every day in @days { day.lists_its_share(@openings) }
+
+// Whether the opening starts at 00:00 only because nothing is known about the day before, which is
+// missing or outside the range. The band may really have opened earlier.
+pub fn Forecast.may_start_earlier(self, opening: Opening) -> Bool {
+  opening.first.minute == 0 and not @is_known(opening.first.date.day_number() - 1)
+}
+
+// The same for an opening that ends at 23:59, and the day after. The band may really stay open.
+pub fn Forecast.may_end_later(self, opening: Opening) -> Bool {
+  opening.last.minute == minutes_per_day - 1 and not @is_known(opening.last.date.day_number() + 1)
+}
+
+fn Forecast.is_known(self, day_number: Int) -> Bool {
+  first = @days.first() else return false
+  @days.get(day_number - first.date.day_number())?.outlook is some(:openings(_))
+}
 
 // The last date is before the first. An empty answer would look as if no band ever opened.
 pub data BackwardDates { first: Date, last: Date }

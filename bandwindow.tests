@@ -44,6 +44,32 @@ test "a missing day is told apart from a closed one, and isn't filled in from it
   expect open.openings.all(opening => opening.first.date == opening.last.date)
 }
 
+fn cut_ends(forecast: Forecast) -> List<(Bool, Bool)> {
+  forecast.openings.map(
+    opening => (forecast.may_start_earlier(opening), forecast.may_end_later(opening))
+  )
+}
+
+test "an opening is cut off by either end of the range, and by a missing day" {
+  forecast = search(atlantic(), day("2027-01-07"), day("2027-01-10"), [eighty], date => {
+    if date == day("2027-01-09") { none } else { quiet }
+  })[0]
+
+  expect cut_ends(forecast)
+    == [(true, false), (false, false), (false, true), (true, false), (false, true)]
+}
+
+test "an opening that a storm ends at midnight isn't cut off" {
+  forecast = search(atlantic(), day("2027-01-07"), day("2027-01-09"), [eighty], date => {
+    if date == day("2027-01-08") { Indices { ..quiet, a_index: 400 } } else { quiet }
+  })[0]
+
+  expect listed(forecast.days[1]).is_empty()
+  expect forecast.openings[1].last == utc("2027-01-07", 1439)
+  expect forecast.openings[2].first == utc("2027-01-09", 0)
+  expect cut_ends(forecast) == [(true, false), (false, false), (false, false), (false, true)]
+}
+
 test "a lookup with nothing in it leaves every day missing" {
   forecast = search(atlantic(), day("2027-01-07"), day("2027-01-08"), [twenty], _ => none)[0]
   expect forecast.openings.is_empty()
@@ -61,6 +87,7 @@ test "the calendar's first and last days can be searched" {
   date = day(each("0000-01-01", "9999-12-31"))
   forecast = search(atlantic(), date, date, [eighty], _ => quiet)[0]
   expect forecast.days.size == 1 and listed(forecast.days[0]).size == 2
+  expect cut_ends(forecast) == [(true, false), (false, true)]
 }
 
 test "dates in the wrong order are refused" {
