@@ -35,6 +35,27 @@ pub type Outlook = days.Outlook
 // A band is judged by one frequency, so give the one that you'd call on.
 pub data Band { name: Text, frequency: Megahertz } where frequency > 0
 
+// The amateur bands from 160 m to 10 m, each at a frequency near its lower end.
+pub const hf_bands: List<Band> = [
+  Band { name: "160 m", frequency: 1.84 },
+  Band { name: "80 m", frequency: 3.6 },
+  Band { name: "60 m", frequency: 5.357 },
+  Band { name: "40 m", frequency: 7.1 },
+  Band { name: "30 m", frequency: 10.12 },
+  Band { name: "20 m", frequency: 14.1 },
+  Band { name: "17 m", frequency: 18.1 },
+  Band { name: "15 m", frequency: 21.1 },
+  Band { name: "12 m", frequency: 24.92 },
+  Band { name: "10 m", frequency: 28.2 },
+]
+
+// The lowest, optimum and maximum frequencies that a search goes by in one minute.
+pub fn limits_at(path: RadioPath, indices: Indices, at: UtcMinute) -> Limits {
+  claim result == ionosphere.limits_at(path, indices, at)
+
+  ionosphere.limits_at(path, indices, at)
+}
+
 // What a search found for one band.
 pub type Forecast {
   pub readonly band: Band,

@@ -106,6 +106,25 @@ test "the lookup is asked once for each date, in order, however many bands there
   expect Log.lines == ["2/27", "2/28", "3/1"]
 }
 
+test "each of the usual bands is near the wavelength that it's named for" {
+  for band in hf_bands {
+    meters = band.name.trim_suffix(" m").to_float() else panic("a band is named in meters")
+    expect (299_792.0 / F64(band.frequency.units) / meters).is_near(1.0, 0.07)
+  }
+
+  expect hf_bands.size == 10 and hf_bands.map(band => band.frequency).is_sorted()
+}
+
+test "the limits explain why 20 m opens and closes when it does" {
+  date = day("2027-01-07")
+  [opening] =
+    search(atlantic(), date, date, [twenty], _ => quiet)[0].openings else panic("it opens once")
+  before = UtcMinute { date, minute: opening.first.minute - 1 }
+  after = UtcMinute { date, minute: opening.last.minute + 1 }
+  expect limits_at(atlantic(), quiet, each(opening.first, opening.last)).optimum >= 14.1
+  expect limits_at(atlantic(), quiet, each(before, after)).optimum < 14.1
+}
+
 data Unreadable { date: Date }
 
 test "a lookup's failure is passed on, and isn't taken for a missing day" {
@@ -132,7 +151,7 @@ fn plain_openings(
   for date in dates {
     for minute in 0..24 * 60 {
       at = UtcMinute { date, minute }
-      limits = by_date.get(date).map(indices => ionosphere.limits_at(path, indices, at))
+      limits = by_date.get(date).map(indices => limits_at(path, indices, at))
       minutes.push(
         (at, limits is some(known) and frequency >= known.lowest and frequency <= known.optimum)
       )
