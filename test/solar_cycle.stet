@@ -1,0 +1,45 @@
+// Searches a whole solar cycle on every HF band, over a path with the most hops that one can have,
+// and checks the answer through the package's public names.
+
+import bandwindow { Forecast, Indices, Place, RadioPath, UtcMinute }
+import time { Date }
+
+const london = Place { latitude: 51.507, longitude: -0.128 }
+const paris = Place { latitude: 48.857, longitude: 2.352 }
+
+// The flux rises and falls over 11 years, storms recur every 27 days, and one day in 100 is
+// missing.
+fn indices_on(date: Date) -> Indices? {
+  number = date.day_number()
+  if number % 100 == 0 { return none }
+  Indices { solar_flux: 70 + (number % 4000 - 2000).abs() / 12, a_index: 2 + number % 27 }
+}
+
+fn is_right(path: RadioPath, forecast: Forecast) -> Bool {
+  forecast.days.all(day => {
+    indices = indices_on(day.date) else return day.outlook is :missing
+    :openings(openings) = day.outlook else return false
+
+    // A different minute is tried each day.
+    at = UtcMinute { date: day.date, minute: (day.date.day_number() * 37).floor_mod(1440) }
+    limits = bandwindow.limits_at(path, indices, at)
+    is_usable = limits.lowest <= forecast.band.frequency <= limits.optimum
+    openings.any(opening => opening.has(at)) == is_usable
+  })
+}
+
+fn main() -> u8 {
+  path = RadioPath(london, paris, :long)
+  first = Date { year: 2020, month: 1, day: 1 }
+  last = Date { year: 2030, month: 12, day: 31 }
+  forecasts = bandwindow.search(path, first, last, bandwindow.hf_bands, indices_on)
+
+  openings = forecasts.sum(forecast => forecast.openings.size)
+  Console.print("{path.hops()} hops, {forecasts[0].days.size} days, {openings} openings")
+  is_whole = path.hops() == 12 and forecasts.all(forecast => forecast.days.size == 4018)
+  if is_whole and openings > 0 and forecasts.all(forecast => is_right(path, forecast)) {
+    0
+  } else {
+    1
+  }
+}
