@@ -14,3 +14,9 @@
 5. A day with no indices is shown as missing. It's never filled in, and never shown as open or as closed.
 6. A search never changes my table of indices.
 7. The optimum is always the same fraction of the maximum.
+
+## Other rules
+- A minute's limits are those at its first instant, rounded to a kilohertz: the lowest up, and the other two down.
+- A day's indices hold from 00:00 to 23:59 UTC, with no smoothing between days. So a band can open or close right at midnight.
+- A solar flux under 64 counts as a spotless sun. Above about 200, more flux adds absorption but no longer raises the maximum.
+- A band that's given twice is reported twice. With no bands the result is empty, though the lookup is still asked.

@@ -1,3 +1,95 @@
 # bandwindow
 
-A Stet package that finds the UTC minutes in which each amateur band is open over a radio path.
+A Stet package that finds when each amateur band is open over a radio path. Give it the path's two ends, a range of dates, some bands and a way to look up solar indices. It returns the UTC minutes in which each band is at or above the lowest usable frequency, and at or below the optimum.
+
+## Using it
+Add the package to your project, where DIR is this folder:
+
+    stet add DIR radio/bandwindow
+
+```stet
+import radio/bandwindow { Band, Indices, Place, RadioPath }
+import time { Date }
+
+fn main() {
+  london = Place { latitude: 51.507, longitude: -0.128 }
+  new_york = Place { latitude: 40.713, longitude: -74.006 }
+  path = RadioPath(london, new_york)
+
+  first = Date { year: 2027, month: 1, day: 7 }
+  last = Date { year: 2027, month: 1, day: 9 }
+  solar = Map.of_pairs([
+    (first, Indices { solar_flux: 150, a_index: 5 }),
+    (Date { ..first, day: 8 }, Indices { solar_flux: 165, a_index: 18 }),
+  ])
+
+  bands = [Band { name: "80 m", frequency: 3.6 }]
+  for forecast in bandwindow.search(path, first, last, bands, date => solar.get(date)) {
+    for day in forecast.days {
+      Console.print("{forecast.band.name} on {day.date}")
+      match day.outlook {
+        :missing => Console.print("  no indices")
+        :openings(openings) => for opening in openings {
+          note = if forecast.may_end_later(opening) { " or later" } else { "" }
+          Console.print("  {opening}{note}")
+        }
+      }
+    }
+  }
+}
+```
+
+That prints:
+
+```text
+80 m on 2027-01-07
+  2027-01-07 00:00 to 2027-01-07 10:12
+  2027-01-07 19:55 to 2027-01-08 09:42
+80 m on 2027-01-08
+  2027-01-07 19:55 to 2027-01-08 09:42
+  2027-01-08 20:20 to 2027-01-08 23:59 or later
+80 m on 2027-01-09
+  no indices
+```
+
+demo/main.stet is a longer program, which charts ten bands hour by hour. To build and run it:
+
+    stet build demo/main.stet -o tmp/demo && tmp/demo
+
+| Name | What it is |
+|-|-|
+| `RadioPath(from, to)` | The great circle between two places, in degrees north and east. Add `:long` to go the long way round. It fails with `NoSingleRoute` if the ends are exactly opposite, or are the same on the long route. |
+| `Band`, `hf_bands` | A name and one frequency in MHz, and a list of the ten bands from 160 m to 10 m. |
+| `Indices` | A UTC day's 10.7 cm solar flux, as a whole number above 0, and its planetary A index, from 0 to 400. |
+| `search(path, first, last, bands, lookup)` | A `Forecast` for each band, with both dates included. It fails with `BackwardDates` if `last` is before `first`. |
+| `lookup` | Your function from a date to its `Indices`, or to none. It's asked once for each date, in order. It can read a table or a file, and if it fails, `search` fails in the same way. |
+| `forecast.days` | Each date, as `:missing` or as the openings that reach into it. An opening that runs past midnight is listed whole under each of its days. A closed day has an empty list. |
+| `forecast.openings` | Each opening in the range once, for counting or adding up. |
+| `Opening` | Its `first` and `last` open minutes, each a date and a minute from 0 to 1439. It has `minutes()` and `has(at)`. |
+| `forecast.may_start_earlier(opening)`, `may_end_later(opening)` | Whether the opening was cut off at midnight by an end of the range or by a missing day. |
+| `limits_at(path, indices, at)` | The lowest, optimum and maximum frequencies in one minute. |
+
+A number outside its type's range is a panic, so check those from a user or a file with `Latitude.of`, `Longitude.of`, `SolarFlux.of` and `AIndex.of`, which return none, and check that a band's frequency is above 0.
+
+A search of 11 years on ten bands, over the longest kind of path, takes about 3 seconds.
+
+## The model
+The path is cut into equal hops of up to 3,500 km, each reflected 300 km above its midpoint.
+- **The maximum** is set by the weakest reflection. It rises with sunlight, an hour and a half behind the sun, and with solar flux. It falls as the A index rises, most of all near the magnetic poles.
+- **The optimum** is 85% of the maximum.
+- **The lowest** is where the hops' absorption adds up to 35 dB, and is never under 1.4 MHz. It rises with sunlight, flux and the A index.
+
+It's a rough guide, and hasn't been compared with measurements. It leaves out power, antennas, noise, sporadic E, the winter and equatorial anomalies, and everything that opens VHF.
+
+## What's proved
+- A minute is in one of a band's openings exactly when its date is in the range, the lookup has indices for that date, and the band is at or above the lowest frequency and at or below the optimum that `limits_at` gives for them.
+- Openings are in order, and no two overlap or touch, even across midnight. So an opening is never split.
+- Every band and date is reported, in order. A day is missing exactly when the lookup has nothing for it, and any other day lists just the openings that reach into it.
+- A search fails only if its dates are backward or the lookup fails.
+- The optimum is 85% of the maximum, rounded down to a kilohertz.
+
+These are about searches that don't panic, and take the lookup to be a plain function of the date, as reading a table in memory is. The compiler refuses a lookup that changes a table or writes a file.
+
+## What's only tested
+- The geometry, the sun's position and the lowest and maximum frequencies, against published figures, a second calculation and generated inputs. So is the absence of panics in them.
+- Whether an opening was cut off, how long it lasts, how it prints, and that the lookup is asked once for each date.
