@@ -88,7 +88,7 @@ It's a rough guide, and hasn't been compared with measurements. It leaves out po
 - A search fails only if its dates are backward or the lookup fails.
 - The optimum is 85% of the maximum, rounded down to a kilohertz.
 
-These are about searches that don't panic, and take the lookup to be a plain function of the date, as reading a table in memory is. The compiler refuses a lookup that changes a table or writes a file.
+These are about searches that don't panic, and take the lookup to be a plain function of the date, as reading a table in memory is. They don't cover one that reads a file, though its answers go through the same proved code. The compiler refuses a lookup that changes a table or writes a file.
 
 ## What's only tested
 - The geometry, the sun's position and the lowest and maximum frequencies, against published figures, a second calculation and generated inputs. So is the absence of panics in them.
