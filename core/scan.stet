@@ -55,8 +55,9 @@ pub fn scan(path: RadioPath, readings: [Reading], frequencies: [Megahertz]) -> L
 
   var all_found = List.filled(frequencies.size, List<Opening>())
   for done, reading in readings {
-    invariant all_found.size == frequencies.size
     invariant every found in all_found { are_sorted_and_apart(found) }
+
+    // Nothing reaches today yet, so today's minutes go on the end.
     invariant every found in all_found {
       done == readings.size or end_before(found, readings[done].date.day_number() * minutes_per_day)
     }
@@ -123,6 +124,7 @@ fn add_day(edit found: List<Opening>, date: Date, limits: [Limits], frequency: M
   }
 
   for minute, limit in limits {
+    // This minute is later than all that have been added, as `add_minute` requires.
     invariant are_sorted_and_apart(found) and end_before(found, midnight + minute)
     invariant every at: UtcMinute {
       covers(found, at)
