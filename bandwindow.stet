@@ -126,9 +126,21 @@ pub fn search<E>(
     }
   }
 
+  // The lookup is asked once for each date, in order.
+  claim before ask(date) {
+    date <= last and time.days_between(first, date) == ask.calls.size
+  }
+
+  claim if succeeds { ask.calls.size == time.days_between(first, last) + 1 }
+
   if last < first { fail BackwardDates { first, last } }
-  readings = first.through(last).map(date => Reading { date, indices: lookup(date) })
+  readings = first.through(last).map(date => ask(date, lookup))
   forecasts(path, readings, bands)
+}
+
+// A claim can't count a parameter's calls, so the lookup is always called through this.
+fn ask<E>(date: Date, lookup: readonly fn(Date) -> Indices? fails E) -> Reading fails E {
+  Reading { date, indices: lookup(date) }
 }
 
 fn forecasts(path: RadioPath, readings: [Reading], bands: [Band]) -> List<Forecast> {

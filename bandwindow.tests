@@ -1,4 +1,5 @@
-import system { FakeLog }
+import io
+import system { FakeDisk, FakeLog }
 import ./core/helpers { day, london, new_york, utc }
 
 const quiet = Indices { solar_flux: 150, a_index: 5 }
@@ -98,7 +99,8 @@ test "dates in the wrong order are refused" {
 
 test "the lookup is asked once for each date, in order, however many bands there are"
     with Log = FakeLog.new() {
-  _ = search(atlantic(), day("2027-02-27"), day("2027-03-01"), [eighty, twenty], date => {
+  bands = [eighty, twenty][..each(0..=2)]
+  _ = search(atlantic(), day("2027-02-27"), day("2027-03-01"), bands, date => {
     Log.line("{date.month}/{date.day}")
     quiet
   })
@@ -133,6 +135,20 @@ test "a lookup's failure is passed on, and isn't taken for a missing day" {
     if date == broken { fail Unreadable { date } }
     quiet
   }) fails Unreadable { date: broken }
+}
+
+test "a lookup can read its table from files"
+    with Fs, Disk, FileInfo, FileControl = FakeDisk.new() {
+  Fs.files["flux/2027-01-07"] = copy "150".bytes
+  first = day("2027-01-07")
+  last = day("2027-01-08")
+  from_files = search(atlantic(), first, last, hf_bands, date => {
+    flux = io.read("flux/{date}") catch io.Error { reason: :missing, .. } { return none }
+    Indices { solar_flux: flux.to_int() else fail Unreadable { date }, a_index: 5 }
+  })
+
+  known = Map.of_pairs([(first, quiet)])
+  expect from_files == search(atlantic(), first, last, hf_bands, date => known.get(date))
 }
 
 // Generated numbers are rarely typical, so these keep to values at which bands open and close.
