@@ -68,15 +68,31 @@ pub type Forecast {
 }
   claim are_sorted_and_apart(@openings)
   claim every day in @days { day.lists_its_share(@openings) }
+  claim every i, day in @days { day.date.day_number() == @days[0].date.day_number() + i }
+
+// Whether the minute with this number is on one of the forecast's days, and that isn't missing.
+spec fn Forecast.knows_minute(self, number: Int) -> Bool {
+  any day in @days {
+    day.outlook is not :missing and day.date.day_number() == number.floor_div(24 * 60)
+  }
+}
 
 // Whether the opening starts at 00:00 only because nothing is known about the day before, which is
 // missing or outside the range. The band may really have opened earlier.
 pub fn Forecast.may_start_earlier(self, opening: Opening) -> Bool {
+  spec start = opening.first.number()
+
+  claim if @knows_minute(start) { result == not @knows_minute(start - 1) }
+
   opening.first.minute == 0 and not @is_known(opening.first.date.day_number() - 1)
 }
 
 // The same for an opening that ends at 23:59, and the day after. The band may really stay open.
 pub fn Forecast.may_end_later(self, opening: Opening) -> Bool {
+  spec end = opening.last.number()
+
+  claim if @knows_minute(end) { result == not @knows_minute(end + 1) }
+
   opening.last.minute == minutes_per_day - 1 and not @is_known(opening.last.date.day_number() + 1)
 }
 
@@ -122,6 +138,21 @@ pub fn search<E>(
           == (first <= at.date <= last
             and lookup(at.date) is some(indices)
             and is_usable(path, indices, at, forecast.band.frequency))
+      }
+    }
+  }
+
+  // An opening is called cut off exactly if nothing is known about the minute next to it.
+  claim if succeeds {
+    every forecast in result {
+      every opening in forecast.openings {
+        every at: UtcMinute {
+          is_unknown = at.date < first or at.date > last or lookup(at.date) is none
+          is_just_before = at.number() == opening.first.number() - 1
+          is_just_after = at.number() == opening.last.number() + 1
+          (not is_just_before or forecast.may_start_earlier(opening) == is_unknown)
+            and (not is_just_after or forecast.may_end_later(opening) == is_unknown)
+        }
       }
     }
   }

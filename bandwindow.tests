@@ -60,6 +60,13 @@ test "an opening is cut off by either end of the range, and by a missing day" {
     == [(true, false), (false, false), (false, true), (true, false), (false, true)]
 }
 
+test "an opening isn't cut off if even one minute lies between it and the end of the data" {
+  date = day("2027-01-07")
+  forecast = search(atlantic(), date, date, [eighty], _ => quiet)[0]
+  opening = Opening { first: UtcMinute { date, minute: 1 }, last: UtcMinute { date, minute: 1438 } }
+  expect not forecast.may_start_earlier(opening) and not forecast.may_end_later(opening)
+}
+
 test "an opening that a storm ends at midnight isn't cut off" {
   forecast = search(atlantic(), day("2027-01-07"), day("2027-01-09"), [eighty], date => {
     if date == day("2027-01-08") { Indices { ..quiet, a_index: 400 } } else { quiet }
