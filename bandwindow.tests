@@ -124,6 +124,28 @@ test "each of the usual bands is near the wavelength that it's named for" {
   expect hf_bands.size == 10 and hf_bands.map(band => band.frequency).is_sorted()
 }
 
+// What amateurs have in all three ITU regions, in MHz, by Article 5 of the Radio Regulations. 60 m
+// really runs from 5.3515 to 5.3665, and is narrowed here to whole kilohertz.
+const allocations: List<(Text, Megahertz, Megahertz)> = [
+  ("160 m", 1.81, 1.85),
+  ("80 m", 3.5, 3.75),
+  ("60 m", 5.352, 5.366),
+  ("40 m", 7.0, 7.2),
+  ("30 m", 10.1, 10.15),
+  ("20 m", 14.0, 14.35),
+  ("17 m", 18.068, 18.168),
+  ("15 m", 21.0, 21.45),
+  ("12 m", 24.89, 24.99),
+  ("10 m", 28.0, 29.7),
+]
+
+test "each of the usual bands is inside its amateur allocation" {
+  expect hf_bands.size == allocations.size
+  for i, (name, bottom, top) in allocations {
+    expect hf_bands[i].name == name and bottom < hf_bands[i].frequency < top
+  }
+}
+
 test "the limits explain why 20 m opens and closes when it does" {
   date = day("2027-01-07")
   [opening] =
