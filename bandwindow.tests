@@ -1,5 +1,7 @@
 import io
+import sim
 import system { FakeDisk, FakeLog }
+import tasks
 import ./core/helpers { day, london, new_york, utc }
 
 const quiet = Indices { solar_flux: 150, a_index: 5 }
@@ -144,6 +146,15 @@ test "each of the usual bands is inside its amateur allocation" {
   for i, (name, bottom, top) in allocations {
     expect hf_bands[i].name == name and bottom < hf_bands[i].frequency < top
   }
+}
+
+fn band_at(frequency: Megahertz) -> Band { tasks.isolated(() => Band { name: "any", frequency }) }
+
+test "a band's frequency has to be above 0" {
+  expect band_at(0.001).frequency == 0.001
+
+  sim.allow_panics(1)
+  expect band_at(each(0.0, -0.001, -14.1)) fails tasks.StopReport { reason: :panic, .. }
 }
 
 test "the limits explain why 20 m opens and closes when it does" {

@@ -55,6 +55,12 @@ test "a place off the globe is refused" {
   expect Latitude.of(F64.nan()) is none and Longitude.of(F64.nan()) is none
 }
 
+test "latitude runs from pole to pole, and longitude to the date line on each side" {
+  sign = each(1.0, -1.0)
+  expect Latitude.of(sign * 90.0) is not none and Latitude.of(sign * 90.000_001) is none
+  expect Longitude.of(sign * 180.0) is not none and Longitude.of(sign * 180.000_001) is none
+}
+
 test "both stations see the same path" (from: Place, to: Place, route: Route) {
   out = RadioPath(from, to, route) catch _ {
     expect RadioPath(to, from, route) fails NoSingleRoute {}

@@ -43,6 +43,11 @@ test "the marks that tables use for no reading aren't indices" {
   expect AIndex.of(-1) is none and AIndex.of(999) is none
 }
 
+test "the flux starts at 1, and the A index runs from 0 to 400" {
+  expect SolarFlux.of(1) == 1
+  expect AIndex.of(0) == 0 and AIndex.of(400) == 400 and AIndex.of(401) is none
+}
+
 test "any path, indices and minute have limits" (
   from: Place,
   to: Place,
