@@ -79,6 +79,8 @@ fn usable_range(path: RadioPath, indices: Indices, at: UtcMinute) -> (Megahertz,
 
 // Solves flux = 63.7 + 0.728 R + 0.00089 R^2 for R. A lower flux than 63.7 is a spotless sun.
 fn sunspot_number(flux: SolarFlux) -> F64 {
+  claim if flux < 64 { result == 0.0 } else { result > 0.0 }
+
   excess = max(F64(flux) - 63.7, 0.0)
   ((0.728 * 0.728 + 4.0 * 0.00089 * excess).sqrt() - 0.728) / (2.0 * 0.00089)
 }

@@ -38,6 +38,24 @@ test "a severe storm closes the Atlantic" {
   expect limits.lowest > limits.optimum
 }
 
+fn noon_at_flux(solar_flux: SolarFlux) -> Limits {
+  atlantic(Indices { ..quiet, solar_flux }, noon_mid_atlantic)
+}
+
+test "every flux under 64 counts as a spotless sun" {
+  expect noon_at_flux(each(1..63)) == noon_at_flux(63)
+  expect noon_at_flux(64).lowest > noon_at_flux(63).lowest
+  expect noon_at_flux(64).maximum > noon_at_flux(63).maximum
+}
+
+test "beyond a flux of 203, more adds absorption but no longer raises the maximum" {
+  expect noon_at_flux(203).maximum > noon_at_flux(202).maximum
+
+  brighter = noon_at_flux(each(204, 300, 1000))
+  expect brighter.maximum == noon_at_flux(203).maximum
+    and brighter.lowest > noon_at_flux(203).lowest
+}
+
 test "the marks that tables use for no reading aren't indices" {
   expect SolarFlux.of(0) is none and SolarFlux.of(-1) is none
   expect AIndex.of(-1) is none and AIndex.of(999) is none
