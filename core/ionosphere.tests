@@ -1,5 +1,7 @@
+import math { pi }
+import time
 import ./globe { Place, Route }
-import ./helpers { london, new_york, sydney, utc }
+import ./helpers { day, london, new_york, sydney, utc }
 
 const quiet = Indices { solar_flux: 150, a_index: 5 }
 const equinox = "2027-03-20"
@@ -101,4 +103,146 @@ test "more flux raises both limits, and more disturbance narrows them" (
 
   stormier = limits_at(path, Indices { ..low, a_index: max(a.a_index, b.a_index) }, at)
   expect stormier.lowest >= base.lowest and stormier.maximum <= base.maximum
+}
+
+// What follows is the whole model again, with bearings and hour angles in place of vectors. It
+// shares no function or constant with the real one, so that a slip in either shows.
+
+// In radians.
+data Spot { north: F64, east: F64 }
+
+fn spot(latitude: F64, longitude: F64) -> Spot {
+  Spot { north: latitude.to_radians(), east: longitude.to_radians() }
+}
+
+// The cosine of the angle between two spots.
+fn nearness(a: Spot, b: Spot) -> F64 {
+  a.north.sin() * b.north.sin() + a.north.cos() * b.north.cos() * (b.east - a.east).cos()
+}
+
+// The bearing to set off on, and the angle to travel.
+fn course(from: Spot, to: Spot, route: Route) -> (F64, F64) {
+  apart = to.east - from.east
+  eastward = to.north.cos() * apart.sin()
+  northward = from.north.cos() * to.north.sin() - from.north.sin() * to.north.cos() * apart.cos()
+  bearing = eastward.atan2(northward)
+  angle = eastward.hypot(northward).atan2(nearness(from, to))
+  match route {
+    :short => (bearing, angle)
+    :long => (bearing + pi, 2.0 * pi - angle)
+  }
+}
+
+fn traveled(from: Spot, bearing: F64, angle: F64) -> Spot {
+  up = from.north.sin() * angle.cos() + from.north.cos() * angle.sin() * bearing.cos()
+  across = bearing.sin() * angle.sin()
+  along = from.north.cos() * angle.cos() - from.north.sin() * angle.sin() * bearing.cos()
+  Spot { north: up.atan2(across.hypot(along)), east: from.east + across.atan2(along) }
+}
+
+// By the sun's declination and right ascension.
+fn under_sun(at: UtcMinute) -> Spot {
+  days = F64(time.days_between(day("2000-01-01"), at.date) * 1440 + at.minute - 720) / 1440.0
+  g = (357.528 + 0.9856003 * days).to_radians()
+  ecliptic = (280.460 + 0.9856474 * days + 1.915 * g.sin() + 0.020 * (2.0 * g).sin()).to_radians()
+  tilt = (23.439 - 0.0000004 * days).to_radians()
+  ascension = (tilt.cos() * ecliptic.sin()).atan2(ecliptic.cos())
+
+  // Whole turns are dropped first, since subtracting from millions of radians would lose digits.
+  turned = (280.46061837 + 360.98564736629 * days).to_radians()
+  sidereal = turned.sin().atan2(turned.cos())
+  Spot { north: (tilt.sin() * ecliptic.sin()).asin(), east: ascension - sidereal }
+}
+
+// The lowest and the maximum frequency in MHz, before they're rounded.
+fn plain_range(
+  from: Place,
+  to: Place,
+  route: Route,
+  indices: Indices,
+  at: UtcMinute,
+) -> (F64, F64) {
+  start = spot(from.latitude, from.longitude)
+  (bearing, angle) = course(start, spot(to.latitude, to.longitude), route)
+  var hops = 1
+  while angle * 6371.0 / F64(hops) > 3500.0 { hops += 1 }
+  half_hop = angle / F64(hops) / 2.0
+
+  flux = max(F64(indices.solar_flux), 63.7)
+  sunspots = 2.0 * (flux - 63.7) / (0.728 + (0.529984 + 0.00356 * (flux - 63.7)).sqrt())
+  activity = min(sunspots / 160.0, 1.0)
+  now = under_sun(at)
+  earlier = Spot { ..now, east: now.east + 1.5 * pi / 12.0 }
+
+  var criticals = List<F64>(), absorbed = 0.0
+  for hop in 0..hops {
+    middle = traveled(start, bearing, F64(2 * hop + 1) * half_hop)
+    storm = 0.01 * F64(indices.a_index) * nearness(middle, spot(80.8, -72.7)).powi(4)
+    high_light = max((nearness(middle, earlier) + 0.3) / 1.3, 0.0)
+    low_light = max((nearness(middle, now) + 0.1) / 1.1, 0.0)
+    calm = 2.8 + 1.8 * activity + (3.2 + 4.2 * activity) * high_light.sqrt()
+    criticals.push(calm / (1.0 + storm))
+    absorbed += 0.02 + low_light + 0.0037 * sunspots * low_light + storm / 2.0
+  }
+
+  // The ray, from the ground to the reflection 6,671 km from the Earth's center, passes this close
+  // to that center when it's extended. That gives its angle at each layer.
+  ray_km = (6371.0.powi(2) + 6671.0.powi(2) - 2.0 * 6371.0 * 6671.0 * half_hop.cos()).sqrt()
+  closest_km = 6371.0 * 6671.0 * half_hop.sin() / ray_km
+  loss_db = 677.2 * absorbed / (closest_km / 6471.0).asin().cos()
+  weakest = criticals.min_by(critical => critical) else panic("there's a hop")
+  (max((loss_db / 35.0).sqrt() - 1.4, 1.4), weakest / (closest_km / 6671.0).asin().cos())
+}
+
+// The lowest is rounded up and the maximum down, each by less than a kilohertz.
+fn expect_plain_limits(from: Place, to: Place, route: Route, indices: Indices, at: UtcMinute) {
+  limits = limits_at(RadioPath(from, to, route), indices, at)
+  (lowest, maximum) = plain_range(from, to, route, indices, at)
+
+  // If the ends are centimeters from having no single route, neither version knows the bearing to
+  // more than 7 or 8 digits. On other paths this adds next to nothing.
+  (_, angle) = course(spot(from.latitude, from.longitude), spot(to.latitude, to.longitude), route)
+  bearing_error = if angle > 1.0 { 1e-14 / angle.sin().abs() } else { 0.0 }
+
+  expect is_rounded_up(F64(limits.lowest.units), 1000.0 * lowest, bearing_error)
+  expect is_rounded_up(-F64(limits.maximum.units), -1000.0 * maximum, bearing_error)
+}
+
+fn is_rounded_up(whole_khz: F64, exact_khz: F64, relative_error: F64) -> Bool {
+  error_khz = 0.01 + relative_error * exact_khz.abs()
+  -error_khz < whole_khz - exact_khz < 1.0 + error_khz
+}
+
+test "the limits agree with a second calculation, round the clock on real paths" {
+  (from, to) = each((london, new_york), (new_york, sydney), (sydney, london))
+  route = each(Route.all)
+  indices =
+    each(quiet, Indices { solar_flux: 40, a_index: 0 }, Indices { solar_flux: 280, a_index: 90 })
+  for minute in 0..24 * 60 by 7 {
+    expect_plain_limits(from, to, route, indices, utc("2027-06-21", minute))
+  }
+}
+
+test "the limits agree with a second calculation, where a huge flux magnifies any difference" {
+  from = Place { latitude: 0.0, longitude: -65.0 }
+  to = Place { latitude: 2.0, longitude: 1.0 }
+  indices = Indices { solar_flux: 2_246_829_679_714_452_864, a_index: 2 }
+  expect_plain_limits(from, to, :long, indices, utc("8591-02-01", 998))
+}
+
+test "the limits agree with a second calculation, the long way between ends 3 cm apart" {
+  from = Place { latitude: -71.0, longitude: 8e-7 }
+  indices = Indices { solar_flux: each(150, 504_771_036_062_067), a_index: 10 }
+  expect_plain_limits(from, Place { ..from, longitude: 0.0 }, :long, indices, utc("0000-01-01", 32))
+}
+
+test "the limits agree with a second calculation, anywhere and on any date" (
+  from: Place,
+  to: Place,
+  route: Route,
+  indices: Indices,
+  at: UtcMinute,
+) {
+  _ = RadioPath(from, to, route) catch _ { return }
+  expect_plain_limits(from, to, route, indices, at)
 }
