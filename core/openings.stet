@@ -33,9 +33,23 @@ pub Opening is Shown {
 }
 
 // How many minutes the opening lasts.
-pub fn Opening.minutes(self) -> Int { @last.number() - @first.number() + 1 }
+pub fn Opening.minutes(self) -> Int {
+  claim result
+    == time.days_between(@first.date, @last.date) * 24 * 60 + @last.minute - @first.minute + 1
 
-pub fn Opening.has(self, at: UtcMinute) -> Bool { @first.number() <= at.number() <= @last.number() }
+  @last.number() - @first.number() + 1
+}
+
+pub fn Opening.has(self, at: UtcMinute) -> Bool {
+  // The claims about a search rest on this function, so it's tied here to the calendar.
+  claim result == (is_no_later(@first, at) and is_no_later(at, @last))
+
+  @first.number() <= at.number() <= @last.number()
+}
+
+spec fn is_no_later(a: UtcMinute, b: UtcMinute) -> Bool {
+  a.date < b.date or (a.date == b.date and a.minute <= b.minute)
+}
 
 // Whether one of the openings has this minute.
 pub spec fn covers(openings: [Opening], at: UtcMinute) -> Bool {
