@@ -5,6 +5,8 @@
 
 pub module
 
+must only panic explicitly
+
 import time { Date }
 import ./core/days
 import ./core/globe
@@ -84,7 +86,7 @@ pub fn Forecast.may_start_earlier(self, opening: Opening) -> Bool {
 
   claim if @knows_minute(start) { result == not @knows_minute(start - 1) }
 
-  opening.first.minute == 0 and not @is_known(opening.first.date.day_number() - 1)
+  opening.first.minute == 0 and not @is_known(opening.first.date.plus_days(-1))
 }
 
 // The same for an opening that ends at 23:59, and the day after. The band may really stay open.
@@ -93,12 +95,14 @@ pub fn Forecast.may_end_later(self, opening: Opening) -> Bool {
 
   claim if @knows_minute(end) { result == not @knows_minute(end + 1) }
 
-  opening.last.minute == minutes_per_day - 1 and not @is_known(opening.last.date.day_number() + 1)
+  opening.last.minute == minutes_per_day - 1 and not @is_known(opening.last.date.plus_days(1))
 }
 
-fn Forecast.is_known(self, day_number: Int) -> Bool {
+// The neighbor is none beyond the ends of the calendar.
+fn Forecast.is_known(self, neighbor: Date?) -> Bool {
+  date = neighbor else return false
   first = @days.first() else return false
-  @days.get(day_number - first.date.day_number())?.outlook is some(:openings(_))
+  @days.get(time.days_between(first.date, date))?.outlook is some(:openings(_))
 }
 
 // The last date is before the first. An empty answer would look as if no band ever opened.
@@ -176,6 +180,9 @@ fn ask<E>(date: Date, lookup: readonly fn(Date) -> Indices? fails E) -> Reading 
 
 fn forecasts(path: RadioPath, readings: [Reading], bands: [Band]) -> List<Forecast> {
   proved require scan.are_consecutive(readings)
+
+  claim never panics except [ionosphere.to_megahertz]
+  claim terminates
 
   claim result.size == bands.size
   claim every i, forecast in result {
