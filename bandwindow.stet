@@ -72,6 +72,16 @@ pub type Forecast {
   claim every day in @days { day.lists_its_share(@openings) }
   claim every i, day in @days { day.date.day_number() == @days[0].date.day_number() + i }
 
+  // No opening starts or ends on a day that nothing is known about, or runs through a missing one.
+  claim every opening in @openings {
+    @knows_minute(opening.first.number()) and @knows_minute(opening.last.number())
+  }
+  claim every day in @days {
+    if day.outlook is :missing {
+      every opening in @openings { not days.reaches(opening, day.date) }
+    }
+  }
+
 // Whether the minute with this number is on one of the forecast's days, and that isn't missing.
 spec fn Forecast.knows_minute(self, number: Int) -> Bool {
   any day in @days {
@@ -202,9 +212,36 @@ fn forecasts(path: RadioPath, readings: [Reading], bands: [Band]) -> List<Foreca
   }
 
   found = scan.scan(path, readings, bands.map(band => band.frequency))
-  List.filled_by(bands.size, i => Forecast {
-    band: bands[i],
-    openings: found[i],
-    days: readings.map(reading => days.day_of(reading, found[i])),
-  })
+  List.filled_by(bands.size, i => forecast_of(bands[i], found[i], readings))
+}
+
+fn forecast_of(band: Band, found: [Opening], readings: [Reading]) -> Forecast {
+  proved require scan.are_consecutive(readings), are_sorted_and_apart(found)
+  proved require every at: UtcMinute {
+    if covers(found, at) {
+      any reading in readings { reading.date == at.date and reading.indices is not none }
+    }
+  }
+
+  claim result.band == band and result.openings == found and result.days.size == readings.size
+  claim every i, day in result.days {
+    day.date == readings[i].date and (day.outlook is :missing) == (readings[i].indices is none)
+  }
+
+  // An opening covers its ends, and the start of any later day that it reaches.
+  prove every opening in found { covers(found, opening.first) and covers(found, opening.last) }
+  prove every reading in readings {
+    every opening in found {
+      if days.reaches(opening, reading.date) and opening.first.date != reading.date {
+        opening.has(UtcMinute { date: reading.date, minute: 0 })
+          and covers(found, UtcMinute { date: reading.date, minute: 0 })
+      }
+    }
+  }
+
+  Forecast {
+    band,
+    openings: copy found,
+    days: readings.map(reading => days.day_of(reading, found)),
+  }
 }
