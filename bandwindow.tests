@@ -104,6 +104,9 @@ test "dates in the wrong order are refused" {
   first = day("2027-01-08")
   last = day("2027-01-07")
   expect search(atlantic(), first, last, [twenty], _ => quiet) fails BackwardDates { first, last }
+
+  refusal = BackwardDates { first, last }
+  expect "{refusal}" == "the last date, 2027-01-07, is before the first, 2027-01-08"
 }
 
 test "the lookup is asked once for each date, in order, however many bands there are"

@@ -15,6 +15,8 @@ test "distances agree with the published ones" {
 test "a path takes the fewest hops of up to 3,500 km" {
   expect RadioPath(on_equator(0.0), on_equator(31.4)).hops() == 1
   expect RadioPath(on_equator(0.0), on_equator(31.5)).hops() == 2
+  expect RadioPath(on_equator(0.0), on_equator(31.476)).hops() == 1  // 3,499.97 km
+  expect RadioPath(on_equator(0.0), on_equator(31.477)).hops() == 2  // 3,500.08 km
   expect RadioPath(on_equator(0.0), on_equator(0.001), :long).hops() == 12
 }
 
@@ -48,6 +50,14 @@ test "ends that every great circle joins are refused" {
   expect RadioPath(london, opposite, each(Route.all)) fails NoSingleRoute {}
   expect RadioPath(london, london, :long) fails NoSingleRoute {}
   expect RadioPath(london, Place { ..opposite, latitude: -51.506 }) succeeds
+}
+
+test "ends are refused within 6 mm of having no single route, and accepted at 7 mm" {
+  millimeter = 360.0 / 40_030e6
+  (longitude, route) = each((180.0, Route.short), (180.0, Route.long), (0.0, Route.long))
+  end = on_equator(longitude)
+  expect RadioPath(on_equator(6.0 * millimeter), end, route) fails NoSingleRoute {}
+  expect RadioPath(on_equator(7.0 * millimeter), end, route) succeeds
 }
 
 test "a place off the globe is refused" {
