@@ -58,7 +58,7 @@ demo/main.stet is a longer program, which charts ten bands hour by hour. To buil
 
 | Name | What it is |
 |-|-|
-| `RadioPath(from, to)` | The great circle between two places, in degrees north and east. Add `:long` to go the long way round. It fails with `NoSingleRoute` if the ends are exactly opposite, or are the same on the long route. |
+| `RadioPath(from, to)` | The great circle between two places, in degrees north and east. Add `:long` to go the long way round. It fails with `NoSingleRoute` if the ends are opposite, or are the same on the long route, to within 6 mm. |
 | `Band`, `hf_bands` | A name and one frequency in MHz, and a list of the ten bands from 160 m to 10 m. |
 | `Indices` | A UTC day's 10.7 cm solar flux, as a whole number above 0, and its planetary A index, from 0 to 400. |
 | `search(path, first, last, bands, lookup)` | A `Forecast` for each band, with both dates included. It fails with `BackwardDates` if `last` is before `first`. |
@@ -84,12 +84,26 @@ It's a rough guide, and hasn't been compared with measurements. It leaves out po
 ## What's proved
 - A minute is in one of a band's openings exactly when its date is in the range, the lookup has indices for that date, and the band is at or above the lowest frequency and at or below the optimum that `limits_at` gives for them.
 - Openings are in order, and no two overlap or touch, even across midnight. So an opening is never split.
-- Every band and date is reported, in order. A day is missing exactly when the lookup has nothing for it, and any other day lists just the openings that reach into it.
-- A search fails only if its dates are backward or the lookup fails.
+- Every band and date is reported, in order. A day is missing exactly when the lookup has nothing for it, and any other day lists just the openings that reach into it. No opening reaches into a missing day.
+- For an opening of that forecast, `may_start_earlier` says yes exactly when the minute before it is outside the range or on a missing day. So does `may_end_later`, of the minute after.
+- An opening's `has` and `minutes` agree with the calendar.
+- A search fails exactly when its dates are backward or the lookup fails. One that succeeds has asked for each date once, in order.
+- Once the lookup has answered, a search always ends. It could only panic if the model gave a frequency that's not a finite number, or is too large to hold.
 - The optimum is 85% of the maximum, rounded down to a kilohertz.
+- A flux under 64 is turned into no sunspots, and any other into some.
 
-These are about searches that don't panic, and take the lookup to be a plain function of the date, as reading a table in memory is. They don't cover one that reads a file, though its answers go through the same proved code. The compiler refuses a lookup that changes a table or writes a file.
+### Where the proofs stop
+- They're about searches that don't panic, and take the lookup to be a plain function of the date, as reading a table in memory is. They don't cover one that reads a file, though its answers go through the same proved code.
+- They show that a search follows `limits_at`, and not that its lowest and maximum frequencies are right.
+- They count the lookup's calls in the one helper that makes them. That nothing else calls it is only tested.
+
+## What's checked another way
+- **By the compiler:** a search never changes your table. A lookup that changes a variable or a port's provider, or writes a file, doesn't compile. It may still log or print. test/read_only_lookup.sh tries each of those three changes.
+- **At run time:** a place, an index or a minute that's out of range, or a band's frequency that isn't above 0, is a panic where it's made. The tests try each range at its edges.
 
 ## What's only tested
-- The geometry, the sun's position and the lowest and maximum frequencies, against published figures, a second calculation and generated inputs. So is the absence of panics in them.
-- Whether an opening was cut off, how long it lasts, how it prints, and that the lookup is asked once for each date.
+- The geometry and the sun's position, against published figures.
+- The lowest and maximum frequencies, with their rounding, against a second calculation on generated paths, indices and minutes. It has the same formulas and constants, so it catches a slip but not a poor model.
+- That those frequencies are always finite and small enough, and that making a path doesn't panic.
+- That each of `hf_bands` is inside the allocation that all three ITU regions share. Your license may allow less.
+- That a lookup's failure is passed on unchanged, and how openings and dates in the wrong order print.
