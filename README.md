@@ -88,14 +88,14 @@ It's a rough guide, and hasn't been compared with measurements. It leaves out po
 - For an opening of that forecast, `may_start_earlier` says yes exactly when the minute before it is outside the range or on a missing day. So does `may_end_later`, of the minute after.
 - An opening's `has` and `minutes` agree with the calendar.
 - A search fails exactly when its dates are backward or the lookup fails. One that succeeds has asked for each date once, in order.
-- Once the lookup has answered, a search always ends. It could only panic if the model gave a frequency that's not a finite number, or is too large to hold.
+- A search always ends, for any dates and bands. It could only panic if the model gave a frequency that's not a finite number, or is too large to hold.
 - The optimum is 85% of the maximum, rounded down to a kilohertz.
 - A flux under 64 is turned into no sunspots, and any other into some.
 
 ### Where the proofs stop
 - They're about searches that don't panic, and take the lookup to be a plain function of the date, as reading a table in memory is. They don't cover one that reads a file, though its answers go through the same proved code.
 - They show that a search follows `limits_at`, and not that its lowest and maximum frequencies are right.
-- They count the lookup's calls in the one helper that makes them. That nothing else calls it is only tested.
+- That a search ends, where it can panic and how often it calls the lookup are proved for a lookup that reads a Map (proved.stet). Your own lookup may hang or panic by itself.
 
 ## What's checked another way
 - **By the compiler:** a search never changes your table. A lookup that changes a variable or a port's provider, or writes a file, doesn't compile. It may still log or print. test/read_only_lookup.sh tries each of those three changes.
