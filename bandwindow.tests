@@ -180,6 +180,28 @@ test "a lookup's failure is passed on, and isn't taken for a missing day" {
   }) fails Unreadable { date: broken }
 }
 
+type Answer = found | missing | broken
+type FewAnswers = List<Answer> where 1 <= it.size <= 5
+
+test "no date is asked for again, and none after a failure" (answers: FewAnswers)
+    with Log = FakeLog.new() {
+  first = day("2027-01-01")
+  last = Date { ..first, day: answers.size }
+  _ = search(atlantic(), first, last, [twenty], date => {
+    Log.line("{date.day}")
+    match answers[date.day - 1] {
+      :found => quiet
+      :missing => none
+      :broken => fail Unreadable { date }
+    }
+  }) catch Unreadable(_) {
+    []
+  }
+
+  asked = answers.find(:broken).map(at => at + 1) else answers.size
+  expect Log.lines == List.filled_by(asked, i => "{i + 1}")
+}
+
 test "a lookup can read its table from files"
     with Fs, Disk, FileInfo, FileControl = FakeDisk.new() {
   Fs.files["flux/2027-01-07"] = copy "150".bytes
