@@ -103,6 +103,7 @@ It's a rough guide, and hasn't been compared with measurements. It leaves out po
 
 ## What's only tested
 - The geometry and the sun's position, against published figures.
+- That a path is refused only when its ends have no single route.
 - The lowest and maximum frequencies, with their rounding, against a second calculation on generated paths, indices and minutes. It has the same formulas and constants, so it catches a slip but not a poor model.
 - That those frequencies are always finite and small enough, and that making a path doesn't panic.
 - That each of `hf_bands` is inside the allocation that all three ITU regions share. Your license may allow less.

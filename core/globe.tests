@@ -60,6 +60,45 @@ test "ends are refused within 6 mm of having no single route, and accepted at 7 
   expect RadioPath(on_equator(7.0 * millimeter), end, route) succeeds
 }
 
+// By haversines, which keep their digits over short distances.
+fn millimeters_between(a: Place, latitude: F64, longitude: F64) -> F64 {
+  north = ((latitude - a.latitude).to_radians() / 2.0).sin()
+  east = ((longitude - a.longitude).to_radians() / 2.0).sin()
+  narrowing = a.latitude.to_radians().cos() * latitude.to_radians().cos()
+  2.0 * 6371e6 * min(north * north + narrowing * east * east, 1.0).sqrt().asin()
+}
+
+// The limit is 6.371 mm, and float error may settle a case that's right on it either way.
+fn expect_refused_only_with_no_single_route(from: Place, to: Place, route: Route) {
+  var gap = millimeters_between(from, -to.latitude, to.longitude + 180.0)
+  if route is :long {
+    gap = min(gap, millimeters_between(from, to.latitude, to.longitude))
+  }
+
+  if gap < 6.37 { expect RadioPath(from, to, route) fails NoSingleRoute {} }
+  if gap > 6.372 { expect RadioPath(from, to, route) succeeds }
+}
+
+test "only ends with no single route are refused, on the poles, the equator and the date line" {
+  places = [-90.0, -45.0, 0.0, 45.0, 90.0].flat_map(latitude => {
+    [-180.0, -90.0, 0.0, 90.0, 180.0].map(longitude => Place { latitude, longitude })
+  })
+
+  route = each(Route.all)
+  for from in places {
+    for to in places { expect_refused_only_with_no_single_route(from, to, route) }
+  }
+}
+
+test "only ends with no single route are refused, anywhere" (from: Place, to: Place, route: Route) {
+  expect_refused_only_with_no_single_route(from, to, route)
+}
+
+test "a refusal says what to do about it" {
+  refusal = NoSingleRoute {}
+  expect "{refusal}" == "every great circle joins those ends, so move one of them a little"
+}
+
 test "a place off the globe is refused" {
   expect Latitude.of(90.1) is none and Longitude.of(-180.1) is none
   expect Latitude.of(F64.nan()) is none and Longitude.of(F64.nan()) is none
