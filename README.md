@@ -89,6 +89,7 @@ It's a rough guide, and hasn't been compared with measurements. It leaves out po
 - An opening's `has` and `minutes` agree with the calendar.
 - A search fails exactly when its dates are backward or the lookup fails. One that succeeds has asked for each date once, in order.
 - A search always ends, for any dates and bands. It could only panic if the model gave a frequency that's not a finite number, or is too large to hold.
+- A path has enough hops for none to be longer than 3,500 km, and a caller can't change its length.
 - The optimum is 85% of the maximum, rounded down to a kilohertz.
 - A flux under 64 is turned into no sunspots, and any other into some.
 

@@ -33,8 +33,10 @@ pub NoSingleRoute is Shown {
 }
 
 // A great circle between two places, which a signal covers in hops of equal length.
-pub type RadioPath { pub readonly distance_km: F64, internal midpoints: List<Vec3<F64>> }
+pub type RadioPath { pub readonly distance_km: F64, internal readonly midpoints: List<Vec3<F64>> }
   where midpoints.size >= 1
+  // No hop is longer than 3,500 km, give or take a millimeter of rounding.
+  claim 0.0 <= @distance_km <= 3500.000_001 * F64(@midpoints.size)
 
 pub fn RadioPath.new(from: Place, to: Place, route: Route = :short) -> RadioPath
     fails NoSingleRoute {
