@@ -108,4 +108,5 @@ It's a rough guide, and hasn't been compared with measurements. It leaves out po
 - The lowest and maximum frequencies, with their rounding, against a second calculation on generated paths, indices and minutes. It has the same formulas and constants, so it catches a slip but not a poor model.
 - That those frequencies are always finite and small enough, and that making a path doesn't panic.
 - That each of `hf_bands` is inside the allocation that all three ITU regions share. Your license may allow less.
+- That the example above finds those openings, and that a caller can name each failure and check each range.
 - That a lookup's failure is passed on unchanged and ends the asking, and how openings and dates in the wrong order print.

@@ -1,0 +1,57 @@
+// The other tests can see private names. These see only what README.md offers a caller.
+
+import bandwindow {
+  AIndex, BackwardDates, Band, Indices, Latitude, Longitude, NoSingleRoute, Place, RadioPath,
+  SolarFlux,
+}
+import time { Date }
+
+const london = Place { latitude: 51.507, longitude: -0.128 }
+const new_york = Place { latitude: 40.713, longitude: -74.006 }
+const first = Date { year: 2027, month: 1, day: 7 }
+const last = Date { year: 2027, month: 1, day: 9 }
+const bands = [Band { name: "80 m", frequency: 3.6 }]
+
+test "README.md's example finds the openings that it shows" {
+  solar = Map.of_pairs([
+    (first, Indices { solar_flux: 150, a_index: 5 }),
+    (Date { ..first, day: 8 }, Indices { solar_flux: 165, a_index: 18 }),
+  ])
+
+  path = RadioPath(london, new_york)
+  forecast = bandwindow.search(path, first, last, bands, date => solar.get(date))[0]
+  expect forecast.openings.map(opening => "{opening}") == [
+    "2027-01-07 00:00 to 2027-01-07 10:12",
+    "2027-01-07 19:55 to 2027-01-08 09:42",
+    "2027-01-08 20:20 to 2027-01-08 23:59",
+  ]
+
+  expect forecast.openings.map(opening => opening.minutes()) == [613, 828, 220]
+  expect forecast.openings.map(opening => forecast.may_end_later(opening)) == [false, false, true]
+  expect "{forecast.openings[1].first}" == "2027-01-07 19:55"
+  expect forecast.days[2].outlook is :missing
+}
+
+test "a caller can catch each refusal by its name, and print it" {
+  path = RadioPath(london, new_york)
+  var said = List<Text>()
+  _ = bandwindow.search(path, last, first, bands, _ => none) catch BackwardDates(e) {
+    said.push("{e}")
+    []
+  }
+
+  _ = RadioPath(london, london, :long) catch NoSingleRoute(e) {
+    said.push("{e}")
+    path
+  }
+
+  expect said.size == 2
+  expect said[0].starts_with("the last date") and said[1].starts_with("every great circle")
+}
+
+test "a caller can check numbers from outside without a panic" {
+  expect Latitude.of(90.0) is not none and Latitude.of(91.0) is none
+  expect Longitude.of(180.0) is not none and Longitude.of(181.0) is none
+  expect SolarFlux.of(1) is not none and SolarFlux.of(0) is none
+  expect AIndex.of(0) is not none and AIndex.of(401) is none
+}
