@@ -5,6 +5,8 @@
 - **What if the next day is outside the range, or missing?** The opening stops at 23:59, and the caller can ask whether it was cut off there. The same goes for one that starts at 00:00. Following it past the range might never end, since a band can stay open for good.
 - **Does "a long path" mean the long way round the Earth?** It's read as "a distant station", so a path takes the short way unless the caller asks for the long one.
 - **Which model, and which fraction?** The spec names neither. The model is this package's own, and the optimum is the customary 85% of the maximum.
+- **Should the limits jump where a path gains a hop?** They do, since only the fewest hops are tried. At midday on the equator, with a flux of 150, the optimum falls from 28.3 MHz at 3,500 km to 21.9 MHz just beyond, which closes 12 m and 10 m. The alternative is to blend the two counts of hops near each multiple of 3,500 km.
+- **Is a flux of 999 a reading?** Any flux above 0 is taken as one, since a flare can push it into the high hundreds. But some tables write 999.9 for no reading, and unless the lookup returns none for that, the day gets a wrong forecast and isn't shown as missing. The alternative is a ceiling on the flux, like the A index's.
 
 ## Rules that must always hold
 1. A band is shown open in a minute only if its frequency is at or above that minute's lowest frequency, and at or below its optimum.
