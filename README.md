@@ -60,7 +60,7 @@ demo/main.stet is a longer program, which charts ten bands hour by hour. To buil
 |-|-|
 | `RadioPath(from, to)` | The great circle between two places, in degrees north and east. Add `:long` to go the long way round. It fails with `NoSingleRoute` if the ends are opposite, or are the same on the long route, to within 6 mm. |
 | `Band`, `hf_bands` | A name and one frequency in MHz, and a list of the ten bands from 160 m to 10 m. |
-| `Indices` | A UTC day's 10.7 cm solar flux, as a whole number above 0, and its planetary A index, from 0 to 400. |
+| `Indices` | A UTC day's 10.7 cm solar flux, as a whole number from 1 to 998, and its planetary A index, from 0 to 400. |
 | `search(path, first, last, bands, lookup)` | A `Forecast` for each band, with both dates included. It fails with `BackwardDates` if `last` is before `first`. |
 | `lookup` | Your function from a date to its `Indices`, or to none. It's asked once for each date, in order. It can read a table or a file, and if it fails, `search` fails in the same way. |
 | `forecast.days` | Each date, as `:missing` or as the openings that reach into it. An opening that runs past midnight is listed whole under each of its days. A closed day has an empty list. |
@@ -70,6 +70,8 @@ demo/main.stet is a longer program, which charts ten bands hour by hour. To buil
 | `limits_at(path, indices, at)` | The lowest, optimum and maximum frequencies in one minute. |
 
 A number outside its type's range is a panic, so check those from a user or a file with `Latitude.of`, `Longitude.of`, `SolarFlux.of` and `AIndex.of`, which return none, and check that a band's frequency is above 0.
+
+The flux ends at 998 because some tables write 999.9 for a day with no reading. `SolarFlux.of` returns none for that, whether you round it up or down. Have your lookup return none too, and the day is shown as missing.
 
 A search of 11 years on ten bands, over the longest kind of path, takes about 3 seconds.
 

@@ -13,8 +13,9 @@ import ./sun
 // A frequency, exact to the kilohertz, so that a band is never open or closed by a rounding error.
 pub type Megahertz = Decimal(3)
 
-// The 10.7 cm solar flux, in whole units as bulletins give it. It's usually from 65 to 300.
-pub type SolarFlux = Int where it > 0
+// The 10.7 cm solar flux, in whole units as bulletins give it. It's usually from 65 to 300. Some
+// tables write 999.9 for a day with no reading, so the range leaves that out however it's rounded.
+pub type SolarFlux = Int where 1 <= it <= 998
 
 // The daily planetary A index, Ap, whose scale ends at 400. Under 8 is quiet, and 30 is a storm.
 pub type AIndex = Int where 0 <= it <= 400

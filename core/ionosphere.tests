@@ -53,18 +53,20 @@ test "every flux under 64 counts as a spotless sun" {
 test "beyond a flux of 203, more adds absorption but no longer raises the maximum" {
   expect noon_at_flux(203).maximum > noon_at_flux(202).maximum
 
-  brighter = noon_at_flux(each(204, 300, 1000))
+  brighter = noon_at_flux(each(204, 300, 998))
   expect brighter.maximum == noon_at_flux(203).maximum
     and brighter.lowest > noon_at_flux(203).lowest
 }
 
 test "the marks that tables use for no reading aren't indices" {
   expect SolarFlux.of(0) is none and SolarFlux.of(-1) is none
+  expect SolarFlux.of(999) is none and SolarFlux.of(1000) is none
   expect AIndex.of(-1) is none and AIndex.of(999) is none
 }
 
-test "the flux starts at 1, and the A index runs from 0 to 400" {
-  expect SolarFlux.of(1) == 1
+test "the flux runs from 1 to 998, and the A index from 0 to 400" {
+  expect SolarFlux.of(1) == 1 and SolarFlux.of(998) == 998
+  expect SolarFlux.of(each(999, 1000, 504_771_036_062_067, Int.max_value())) is none
   expect AIndex.of(0) == 0 and AIndex.of(400) == 400 and AIndex.of(401) is none
 }
 
@@ -81,7 +83,7 @@ test "any path, indices and minute have limits" (
 }
 
 test "the most extreme indices have limits" {
-  solar_flux: SolarFlux = each(1, Int.max_value())
+  solar_flux: SolarFlux = each(1, 998)
   path = RadioPath(london, new_york, each(Route.all))
   limits = limits_at(path, Indices { solar_flux, a_index: each(0, 400) }, utc("9999-12-31", 1439))
   expect limits.lowest >= 1.4 and limits.optimum > 0
@@ -223,16 +225,16 @@ test "the limits agree with a second calculation, round the clock on real paths"
   }
 }
 
-test "the limits agree with a second calculation, where a huge flux magnifies any difference" {
+test "the limits agree with a second calculation, where the most flux magnifies any difference" {
   from = Place { latitude: 0.0, longitude: -65.0 }
   to = Place { latitude: 2.0, longitude: 1.0 }
-  indices = Indices { solar_flux: 2_246_829_679_714_452_864, a_index: 2 }
+  indices = Indices { solar_flux: 998, a_index: 2 }
   expect_plain_limits(from, to, :long, indices, utc("8591-02-01", 998))
 }
 
 test "the limits agree with a second calculation, the long way between ends 3 cm apart" {
   from = Place { latitude: -71.0, longitude: 8e-7 }
-  indices = Indices { solar_flux: each(150, 504_771_036_062_067), a_index: 10 }
+  indices = Indices { solar_flux: each(150, 998), a_index: 10 }
   expect_plain_limits(from, Place { ..from, longitude: 0.0 }, :long, indices, utc("0000-01-01", 32))
 }
 

@@ -4,6 +4,8 @@ import bandwindow {
   AIndex, BackwardDates, Band, Indices, Latitude, Longitude, NoSingleRoute, Place, RadioPath,
   SolarFlux,
 }
+import sim
+import tasks
 import time { Date }
 
 const london = Place { latitude: 51.507, longitude: -0.128 }
@@ -53,5 +55,33 @@ test "a caller can check numbers from outside without a panic" {
   expect Latitude.of(90.0) is not none and Latitude.of(91.0) is none
   expect Longitude.of(180.0) is not none and Longitude.of(181.0) is none
   expect SolarFlux.of(1) is not none and SolarFlux.of(0) is none
+  expect SolarFlux.of(998) is not none and SolarFlux.of(999) is none
   expect AIndex.of(0) is not none and AIndex.of(401) is none
+}
+
+fn unchecked(solar_flux: Int, a_index: Int) -> Indices {
+  tasks.isolated(() => Indices { solar_flux, a_index })
+}
+
+test "making indices from a flux of 999 is a panic, as it is from an A index of 401" {
+  expect unchecked(998, 400) == Indices { solar_flux: 998, a_index: 400 }
+
+  sim.allow_panics(1)
+  (solar_flux, a_index) = each((999, 5), (1000, 5), (0, 5), (150, 401))
+  expect unchecked(solar_flux, a_index) fails tasks.StopReport { reason: :panic, .. }
+}
+
+test "a day whose flux is 999 is missing, if the lookup checks it" {
+  fluxes = [150, 999, 998]
+  forecast = bandwindow.search(RadioPath(london, new_york), first, last, bands, date => {
+    Indices { solar_flux: try SolarFlux.of(fluxes[date.day - first.day]), a_index: 5 }
+  })[0]
+
+  expect forecast.days.map(day => day.outlook is :missing) == [false, true, false]
+  expect forecast.openings.map(opening => "{opening}") == [
+    "2027-01-07 00:00 to 2027-01-07 10:12",
+    "2027-01-07 19:55 to 2027-01-07 23:59",
+    "2027-01-09 00:00 to 2027-01-09 09:23",
+    "2027-01-09 20:36 to 2027-01-09 23:59",
+  ]
 }
