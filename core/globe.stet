@@ -32,11 +32,14 @@ pub NoSingleRoute is Shown {
   }
 }
 
-// A great circle between two places, which a signal covers in hops of equal length.
-pub type RadioPath { pub readonly distance_km: F64, internal readonly midpoints: List<Vec3<F64>> }
+// One way to cover a path in equal hops. Each leaves the ground at the angle of a hop of `aim_km`.
+internal type Hops { internal readonly midpoints: List<Vec3<F64>>, aim_km: F64 }
   where midpoints.size >= 1
+
+// A great circle between two places, which a signal covers in hops of equal length.
+pub type RadioPath { pub readonly distance_km: F64, internal readonly own_hops: Hops }
   // No hop is longer than 3,500 km, give or take a millimeter of rounding.
-  claim 0.0 <= @distance_km <= 3500.000_001 * F64(@midpoints.size)
+  claim 0.0 <= @distance_km <= 3500.000_001 * F64(@own_hops.midpoints.size)
 
 pub fn RadioPath.new(from: Place, to: Place, route: Route = :short) -> RadioPath
     fails NoSingleRoute {
@@ -45,7 +48,7 @@ pub fn RadioPath.new(from: Place, to: Place, route: Route = :short) -> RadioPath
   axis = start.cross(end)
   if axis.length() < smallest_angle {
     if start.dot(end) < 0.0 or route is :long { fail NoSingleRoute {} }
-    return RadioPath { distance_km: 0.0, midpoints: [start] }
+    return RadioPath { distance_km: 0.0, own_hops: Hops { midpoints: [start], aim_km: 0.0 } }
   }
 
   // The long route turns the other way about the same axis, so its angle is negative.
@@ -60,20 +63,29 @@ pub fn RadioPath.new(from: Place, to: Place, route: Route = :short) -> RadioPath
     else panic("12 hops go all the way round the Earth")
 
   ahead = axis.scale(1.0 / axis.length()).cross(start)
-  midpoints = List.filled_by(hops, hop => {
+  own_hops = Hops {
+    midpoints: midpoints_of(hops, start, ahead, angle),
+    aim_km: distance_km / F64(hops),
+  }
+
+  RadioPath { distance_km, own_hops }
+}
+
+// The midpoints of equal hops along an arc, which turns through `angle` from `start` toward
+// `ahead`.
+fn midpoints_of(hops: Size, start: Vec3<F64>, ahead: Vec3<F64>, angle: F64) -> List<Vec3<F64>> {
+  List.filled_by(hops, hop => {
     turned = angle * (F64(hop) + 0.5) / F64(hops)
     start.scale(turned.cos()) + ahead.scale(turned.sin())
   })
-
-  RadioPath { distance_km, midpoints }
 }
 
-pub fn RadioPath.hops(self) -> Int { @midpoints.size }
+pub fn RadioPath.hops(self) -> Int { @own_hops.midpoints.size }
 
 // The secant of the angle at which each hop meets a layer, if it's reflected at `peak_km`. It's 1
 // for a signal that goes straight up, and grows as the hop gets longer and flatter.
-internal fn RadioPath.slant(self, peak_km: F64, layer_km: F64) -> F64 {
-  half_hop = @distance_km / F64(2 * @hops()) / earth_radius_km
+internal fn Hops.slant(self, peak_km: F64, layer_km: F64) -> F64 {
+  half_hop = @aim_km / 2.0 / earth_radius_km
   rise = half_hop.cos() - earth_radius_km / (earth_radius_km + peak_km)
   elevation = rise.atan2(half_hop.sin())
   sine = elevation.cos() * earth_radius_km / (earth_radius_km + layer_km)

@@ -23,7 +23,8 @@ test "a path takes the fewest hops of up to 3,500 km" {
 test "the short route crosses the date line" {
   path = RadioPath(on_equator(160.0), on_equator(-160.0))
   expect path.hops() == 2
-  expect is_at(path.midpoints[0], 0.0, 170.0) and is_at(path.midpoints[1], 0.0, -170.0)
+  expect is_at(path.own_hops.midpoints[0], 0.0, 170.0)
+    and is_at(path.own_hops.midpoints[1], 0.0, -170.0)
 }
 
 test "the short route crosses a pole" {
@@ -31,18 +32,21 @@ test "the short route crosses a pole" {
     Place { latitude: 80.0, longitude: 10.0 },
     Place { latitude: 80.0, longitude: -170.0 },
   )
-  expect path.hops() == 1 and is_at(path.midpoints[0], 90.0, 0.0)
+  expect path.hops() == 1 and is_at(path.own_hops.midpoints[0], 90.0, 0.0)
 }
 
 test "the long route sets off the other way" {
   path = RadioPath(on_equator(0.0), on_equator(60.0), :long)
   expect path.hops() == 10
-  expect is_at(path.midpoints[0], 0.0, -15.0) and is_at(path.midpoints[9], 0.0, 75.0)
+  expect is_at(path.own_hops.midpoints[0], 0.0, -15.0)
+    and is_at(path.own_hops.midpoints[9], 0.0, 75.0)
 }
 
 test "a path to the same place goes straight up and down" {
   path = RadioPath(on_equator(180.0), on_equator(-180.0))
-  expect path.distance_km == 0.0 and path.hops() == 1 and is_at(path.midpoints[0], 0.0, 180.0)
+  expect path.distance_km == 0.0
+    and path.hops() == 1
+    and is_at(path.own_hops.midpoints[0], 0.0, 180.0)
 }
 
 test "ends that every great circle joins are refused" {
@@ -118,15 +122,15 @@ test "both stations see the same path" (from: Place, to: Place, route: Route) {
 
   back = RadioPath(to, from, route)
   expect out.distance_km.is_near(back.distance_km, 1e-6) and out.hops() == back.hops()
-  for hop, point in out.midpoints {
+  for hop, point in out.own_hops.midpoints {
     expect point.length().is_near(1.0, 1e-9)
-    expect (point - back.midpoints[back.hops() - 1 - hop]).length() < 1e-6
+    expect (point - back.own_hops.midpoints[back.hops() - 1 - hop]).length() < 1e-6
   }
 }
 
 test "a hop's slant is 1 straight up, and the customary 3.3 at 3,000 km" {
-  expect RadioPath(london, london).slant(300.0, 300.0).is_near(1.0, 1e-9)
+  expect RadioPath(london, london).own_hops.slant(300.0, 300.0).is_near(1.0, 1e-9)
   path = RadioPath(on_equator(0.0), on_equator(26.98))
-  expect path.slant(300.0, 300.0).is_near(3.28, 0.01)
-  expect path.slant(300.0, 100.0) > path.slant(300.0, 300.0)
+  expect path.own_hops.slant(300.0, 300.0).is_near(3.28, 0.01)
+  expect path.own_hops.slant(300.0, 100.0) > path.own_hops.slant(300.0, 300.0)
 }

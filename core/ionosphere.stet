@@ -6,7 +6,7 @@
 // values.
 
 import vectors { Vec3 }
-import ./globe { RadioPath }
+import ./globe { Hops, RadioPath }
 import ./openings { UtcMinute }
 import ./sun
 
@@ -56,26 +56,32 @@ pub fn limits_at(path: RadioPath, indices: Indices, at: UtcMinute) -> Limits {
 
 // The lowest and the maximum usable frequency. Each is rounded toward a narrower range.
 fn usable_range(path: RadioPath, indices: Indices, at: UtcMinute) -> (Megahertz, Megahertz) {
+  (lowest, maximum) = range_mhz(path.own_hops, indices, at)
+  (to_megahertz(lowest, :ceiling), to_megahertz(maximum, :floor))
+}
+
+// The same for one way of covering a path, before any rounding.
+fn range_mhz(hops: Hops, indices: Indices, at: UtcMinute) -> (F64, F64) {
   sun_now = sun.overhead(at)
   sun_earlier = globe.turned_east(sun_now, reflection_lag_degrees)
   sunspots = sunspot_number(indices.solar_flux)
 
   var weakest_mhz = F64.infinity(), total_absorption = 0.0
-  for point in path.midpoints {
+  for point in hops.midpoints {
     storm = disturbance(point, indices.a_index)
     weakest_mhz = min(weakest_mhz, critical_mhz(point, sun_earlier, sunspots, storm))
     total_absorption += absorption(point, sun_now, sunspots, storm)
   }
 
-  maximum = weakest_mhz * path.slant(reflection_height_km, reflection_height_km)
+  maximum = weakest_mhz * hops.slant(reflection_height_km, reflection_height_km)
 
   // The loss in decibels is 677.2 * slant * absorption / (frequency + gyrofrequency)^2. The formula
   // doesn't hold below the gyrofrequency, so nothing is called usable there.
-  slant = path.slant(reflection_height_km, absorption_height_km)
+  slant = hops.slant(reflection_height_km, absorption_height_km)
   just_tolerable = (677.2 * slant * total_absorption / tolerable_loss_db).sqrt() - gyrofrequency_mhz
   lowest = max(just_tolerable, gyrofrequency_mhz)
 
-  (to_megahertz(lowest, :ceiling), to_megahertz(maximum, :floor))
+  (lowest, maximum)
 }
 
 // Solves flux = 63.7 + 0.728 R + 0.00089 R^2 for R. A lower flux than 63.7 is a spotless sun.
