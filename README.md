@@ -81,6 +81,11 @@ The path is cut into equal hops of up to 3,500 km, each reflected 300 km above i
 - **The optimum** is 85% of the maximum.
 - **The lowest** is where the hops' absorption adds up to 35 dB, and is never under 1.4 MHz. It rises with sunlight, flux and the A index.
 
+A path gains each hop gradually, over the 500 km after each multiple of 3,500 km, so its limits don't jump there. Say that it's d km longer than n times 3,500, by either route, where n is 1 or more and d is under 500.
+- Its lowest and maximum are worked out twice. Once is with n + 1 hops, as above. The other is with n equal hops, reflected and absorbed above their own midpoints, but at the angle of a hop of exactly 3,500 km. Each of the two lowests is at least 1.4 MHz.
+- Each limit is d/500 of the figure for n + 1 hops, and the rest of the figure for n. Only then is it rounded, and the optimum is 85% of that maximum.
+- The path still reports its real length, and n + 1 hops.
+
 It's a rough guide, and hasn't been compared with measurements. It leaves out power, antennas, noise, sporadic E, the winter and equatorial anomalies, and everything that opens VHF.
 
 ## What's proved

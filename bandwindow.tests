@@ -23,6 +23,16 @@ test "a night's opening is listed whole under both of its days" {
   expect listed(forecast.days[0]) == [dawn, night] and listed(forecast.days[1]) == [night, dusk]
 }
 
+test "London to Cairo, 11 km over a single hop, opens on 15 m and 12 m" {
+  path = RadioPath(london, Place { latitude: 30.044, longitude: 31.236 })
+  date = day("2027-03-21")
+  bands = [Band { name: "15 m", frequency: 21.1 }, Band { name: "12 m", frequency: 24.92 }]
+  found = search(path, date, date, bands, _ => Indices { solar_flux: 150, a_index: 7 })
+  expect found.map(forecast => forecast.openings.map(opening => "{opening}"))
+    == [["2027-03-21 07:15 to 2027-03-21 17:35"], ["2027-03-21 09:50 to 2027-03-21 15:01"]]
+  expect path.hops() == 2
+}
+
 test "a band that never closes has one opening, which every day lists" {
   thirty = Band { name: "30 m", frequency: 10.1 }
   forecast = search(atlantic(), day("2027-01-07"), day("2027-01-10"), [thirty], _ => quiet)[0]

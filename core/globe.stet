@@ -8,6 +8,9 @@ const earth_radius_km = 6371.0
 // A hop this long leaves the ground at about 1.5 degrees, which is as low as antennas reach.
 const longest_hop_km = 3500.0
 
+// A path gains each hop gradually, over this distance, so that its limits don't jump.
+const blend_km = 500.0
+
 // Ends within this angle (about 6 mm) of being the same or opposite give no direction to go in.
 const smallest_angle = 1e-9
 
@@ -36,8 +39,16 @@ pub NoSingleRoute is Shown {
 internal type Hops { internal readonly midpoints: List<Vec3<F64>>, aim_km: F64 }
   where midpoints.size >= 1
 
+// A path that has only just gained a hop is still partly judged as if it had one fewer. Its own
+// hops count for `own_share`, from 0 to 1, and these for the rest.
+internal data Blend { fewer_hops: Hops, own_share: F64 }
+
 // A great circle between two places, which a signal covers in hops of equal length.
-pub type RadioPath { pub readonly distance_km: F64, internal readonly own_hops: Hops }
+pub type RadioPath {
+  pub readonly distance_km: F64,
+  internal readonly own_hops: Hops,
+  internal readonly blend: Blend? = none,
+}
   // No hop is longer than 3,500 km, give or take a millimeter of rounding.
   claim 0.0 <= @distance_km <= 3500.000_001 * F64(@own_hops.midpoints.size)
 
@@ -68,7 +79,16 @@ pub fn RadioPath.new(from: Place, to: Place, route: Route = :short) -> RadioPath
     aim_km: distance_km / F64(hops),
   }
 
-  RadioPath { distance_km, own_hops }
+  excess_km = distance_km - F64(hops - 1) * longest_hop_km
+  if hops == 1 or excess_km >= blend_km { return RadioPath { distance_km, own_hops } }
+
+  // These are a little longer than any antenna can aim for, so they take the longest hop's angle.
+  fewer_hops = Hops {
+    midpoints: midpoints_of(hops - 1, start, ahead, angle),
+    aim_km: longest_hop_km,
+  }
+
+  RadioPath { distance_km, own_hops, blend: Blend { fewer_hops, own_share: excess_km / blend_km } }
 }
 
 // The midpoints of equal hops along an arc, which turns through `angle` from `start` toward

@@ -20,6 +20,11 @@ test "a path takes the fewest hops of up to 3,500 km" {
   expect RadioPath(on_equator(0.0), on_equator(0.001), :long).hops() == 12
 }
 
+test "a path that's gaining a hop reports its own length and count of hops" {
+  path = RadioPath(on_equator(0.0), on_equator(12.0), :long)
+  expect path.distance_km.is_near(38_695.83, 0.005) and path.hops() == 12
+}
+
 test "the short route crosses the date line" {
   path = RadioPath(on_equator(160.0), on_equator(-160.0))
   expect path.hops() == 2

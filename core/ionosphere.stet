@@ -56,11 +56,22 @@ pub fn limits_at(path: RadioPath, indices: Indices, at: UtcMinute) -> Limits {
 
 // The lowest and the maximum usable frequency. Each is rounded toward a narrower range.
 fn usable_range(path: RadioPath, indices: Indices, at: UtcMinute) -> (Megahertz, Megahertz) {
-  (lowest, maximum) = range_mhz(path.own_hops, indices, at)
+  var (lowest, maximum) = range_mhz(path.own_hops, indices, at)
+  if path.blend is some(blend) {
+    (fewer_lowest, fewer_maximum) = range_mhz(blend.fewer_hops, indices, at)
+    lowest = mix(fewer_lowest, lowest, blend.own_share)
+    maximum = mix(fewer_maximum, maximum, blend.own_share)
+  }
+
   (to_megahertz(lowest, :ceiling), to_megahertz(maximum, :floor))
 }
 
-// The same for one way of covering a path, before any rounding.
+// `share` of `to`, and the rest of `from`. It's written as a step so that two equal figures, such
+// as two lowests of 1.4 MHz, give exactly that. The least error would be rounded to a whole
+// kilohertz.
+fn mix(from: F64, to: F64, share: F64) -> F64 { from + (to - from) * share }
+
+// The lowest and the maximum for one way of covering a path, before any rounding.
 fn range_mhz(hops: Hops, indices: Indices, at: UtcMinute) -> (F64, F64) {
   sun_now = sun.overhead(at)
   sun_earlier = globe.turned_east(sun_now, reflection_lag_degrees)

@@ -28,6 +28,38 @@ test "the limits match values worked out by spherical trigonometry" {
     == Limits { lowest: 3.454, optimum: 6.863, maximum: 8.075 }
 }
 
+const march = Indices { solar_flux: 150, a_index: 7 }
+
+fn noon_on_equator(longitude: F64, route: Route = :short) -> Limits {
+  path =
+    RadioPath(Place { latitude: 0.0, longitude: 0.0 }, Place { latitude: 0.0, longitude }, route)
+  limits_at(path, march, utc("2027-03-21", 12 * 60))
+}
+
+test "a path gains its second hop gradually, from 3,500 km to 4,000" {
+  expect noon_on_equator(31.476) == Limits { lowest: 10.838, optimum: 28.307, maximum: 33.303 }
+  expect noon_on_equator(31.477) == Limits { lowest: 10.838, optimum: 28.306, maximum: 33.302 }
+  expect noon_on_equator(33.725) == Limits { lowest: 11.494, optimum: 25.562, maximum: 30.073 }
+  expect noon_on_equator(35.98) == Limits { lowest: 12.559, optimum: 23.596, maximum: 27.761 }
+}
+
+test "a path gains its later hops gradually too, by either route" {
+  to_topeka = RadioPath(london, Place { latitude: 39.05, longitude: -95.68 })
+  expect to_topeka.distance_km.is_near(7059.98, 0.005) and to_topeka.hops() == 3
+  expect limits_at(to_topeka, march, utc("2027-03-21", 18 * 60))
+    == Limits { lowest: 11.4, optimum: 22.751, maximum: 26.767 }
+
+  expect noon_on_equator(12.0, :long) == Limits { lowest: 22.308, optimum: 11.324, maximum: 13.323 }
+}
+
+test "a blend of two lowests of 1.4 MHz isn't rounded up to 1.401" {
+  from = Place { latitude: 0.0, longitude: 0.0 }
+  for km in 3501..4000 {
+    (to, route) = far_end(from, 90.0, F64(km))
+    expect limits_at(RadioPath(from, to, route), march, utc("2027-03-21", 0)).lowest == 1.4
+  }
+}
+
 test "the Atlantic carries 20 m by day and 80 m by night" {
   by_day = atlantic(quiet, noon_mid_atlantic)
   by_night = atlantic(quiet, night_mid_atlantic)
@@ -169,7 +201,32 @@ fn plain_range(
   var hops = 1
   while angle * 6371.0 / F64(hops) > 3500.0 { hops += 1 }
   half_hop = angle / F64(hops) / 2.0
+  own = plain_hops(start, bearing, hops, half_hop, half_hop, indices, at)
 
+  for n in 1..=11 {
+    d = angle * 6371.0 - 3500.0 * F64(n)
+    if 0.0 < d < 500.0 {
+      fewer = plain_hops(start, bearing, n, angle / F64(n) / 2.0, 1750.0 / 6371.0, indices, at)
+      return (
+        (d * own.0 + (500.0 - d) * fewer.0) / 500.0,
+        (d * own.1 + (500.0 - d) * fewer.1) / 500.0,
+      )
+    }
+  }
+
+  own
+}
+
+// The same for one count of hops. `half_hop` places them, and `half_aim` sets their angle.
+fn plain_hops(
+  start: Spot,
+  bearing: F64,
+  hops: Int,
+  half_hop: F64,
+  half_aim: F64,
+  indices: Indices,
+  at: UtcMinute,
+) -> (F64, F64) {
   flux = max(F64(indices.solar_flux), 63.7)
   sunspots = 2.0 * (flux - 63.7) / (0.728 + (0.529984 + 0.00356 * (flux - 63.7)).sqrt())
   activity = min(sunspots / 160.0, 1.0)
@@ -189,8 +246,8 @@ fn plain_range(
 
   // The ray, from the ground to the reflection 6,671 km from the Earth's center, passes this close
   // to that center when it's extended. That gives its angle at each layer.
-  ray_km = (6371.0.powi(2) + 6671.0.powi(2) - 2.0 * 6371.0 * 6671.0 * half_hop.cos()).sqrt()
-  closest_km = 6371.0 * 6671.0 * half_hop.sin() / ray_km
+  ray_km = (6371.0.powi(2) + 6671.0.powi(2) - 2.0 * 6371.0 * 6671.0 * half_aim.cos()).sqrt()
+  closest_km = 6371.0 * 6671.0 * half_aim.sin() / ray_km
   loss_db = 677.2 * absorbed / (closest_km / 6471.0).asin().cos()
   weakest = criticals.min_by(critical => critical) else panic("there's a hop")
   (max((loss_db / 35.0).sqrt() - 1.4, 1.4), weakest / (closest_km / 6671.0).asin().cos())
@@ -222,6 +279,29 @@ test "the limits agree with a second calculation, round the clock on real paths"
     each(quiet, Indices { solar_flux: 40, a_index: 0 }, Indices { solar_flux: 280, a_index: 90 })
   for minute in 0..24 * 60 by 7 {
     expect_plain_limits(from, to, route, indices, utc("2027-06-21", minute))
+  }
+}
+
+// The end of the path that sets off on this bearing, in degrees, and the route that it takes.
+fn far_end(from: Place, bearing: F64, km: F64) -> (Place, Route) {
+  end = traveled(spot(from.latitude, from.longitude), bearing.to_radians(), km / 6371.0)
+  longitude = end.east.sin().atan2(end.east.cos()).to_degrees()
+  (
+    Place { latitude: end.north.to_degrees(), longitude },
+    if km > pi * 6371.0 { :long } else { :short },
+  )
+}
+
+test "the limits agree with a second calculation, all through the gain of each hop" {
+  indices =
+    each(quiet, Indices { solar_flux: 40, a_index: 0 }, Indices { solar_flux: 998, a_index: 90 })
+  for n in 0..=11 {  // With n at 0, this shows that a path under 500 km isn't blended.
+    for d in [-0.1, 0.1, 11.0, 250.0, 499.0, 499.9, 500.1, 501.0] {
+      (to, route) = far_end(london, 290.0, (3500.0 * F64(n) + d).abs())
+      for hour in 0..24 {
+        expect_plain_limits(london, to, route, indices, utc("2027-06-21", hour * 60))
+      }
+    }
   }
 }
 
