@@ -73,7 +73,7 @@ A number outside its type's range is a panic, so check those from a user or a fi
 
 The flux ends at 998 because some tables write 999.9 for a day with no reading. `SolarFlux.of` returns none for that, whether you round it up or down. Have your lookup return none too, and the day is shown as missing.
 
-A search of 11 years on ten bands, over the longest kind of path, takes about 3 seconds.
+A search of 11 years on ten bands, over the longest kind of path, takes about 3 seconds, or 5 if the path is still gaining its last hop.
 
 ## The model
 The path is cut into equal hops of up to 3,500 km, each reflected 300 km above its midpoint.

@@ -1,4 +1,4 @@
-// Searches a whole solar cycle on every HF band, over a path with the most hops that one can have,
+// Searches a whole solar cycle on every HF band, over paths with the most hops that one can have,
 // and checks the answer through the package's public names.
 
 import bandwindow { Forecast, Indices, Place, RadioPath, UtcMinute }
@@ -6,6 +6,9 @@ import time { Date }
 
 const london = Place { latitude: 51.507, longitude: -0.128 }
 const paris = Place { latitude: 48.857, longitude: 2.352 }
+
+// The long route to here is still gaining its last hop, so the model runs twice for each minute.
+const rome = Place { latitude: 41.903, longitude: 12.496 }
 
 // The flux rises and falls over 11 years, storms recur every 27 days, and one day in 100 is
 // missing.
@@ -28,8 +31,7 @@ fn is_right(path: RadioPath, forecast: Forecast) -> Bool {
   })
 }
 
-fn main() -> u8 {
-  path = RadioPath(london, paris, :long)
+fn is_cycle_right(path: RadioPath) -> Bool {
   first = Date { year: 2020, month: 1, day: 1 }
   last = Date { year: 2030, month: 12, day: 31 }
   forecasts = bandwindow.search(path, first, last, bandwindow.hf_bands, indices_on)
@@ -37,9 +39,9 @@ fn main() -> u8 {
   openings = forecasts.sum(forecast => forecast.openings.size)
   Console.print("{path.hops()} hops, {forecasts[0].days.size} days, {openings} openings")
   is_whole = path.hops() == 12 and forecasts.all(forecast => forecast.days.size == 4018)
-  if is_whole and openings > 0 and forecasts.all(forecast => is_right(path, forecast)) {
-    0
-  } else {
-    1
-  }
+  is_whole and openings > 0 and forecasts.all(forecast => is_right(path, forecast))
+}
+
+fn main() -> u8 {
+  if [paris, rome].all(end => is_cycle_right(RadioPath(london, end, :long))) { 0 } else { 1 }
 }
