@@ -96,7 +96,9 @@ It's a rough guide, and hasn't been compared with measurements. It leaves out po
 - An opening's `has` and `minutes` agree with the calendar.
 - A search fails exactly when its dates are backward or the lookup fails. One that succeeds has asked for each date once, in order.
 - A search always ends, for any dates and bands. It could only panic if the model gave a frequency that's not a finite number, or is too large to hold.
-- A path has enough hops for none to be longer than 3,500 km, and a caller can't change its length.
+- A path reports enough hops for none to be longer than 3,500 km, and a caller can't change its length.
+- A path is marked for blending exactly when it's less than 500 km too long for one hop fewer, and then with that count of hops and the share that the model gives. Blending the limits by that share is only tested.
+- A flux passes the check exactly when it's from 1 to 998. No `Indices` holds 999 or more, so no forecast is made from such a flux.
 - The optimum is 85% of the maximum, rounded down to a kilohertz.
 - A flux under 64 is turned into no sunspots, and any other into some.
 
@@ -112,8 +114,9 @@ It's a rough guide, and hasn't been compared with measurements. It leaves out po
 ## What's only tested
 - The geometry and the sun's position, against published figures.
 - That a path is refused only when its ends have no single route.
-- The lowest and maximum frequencies, with their rounding, against a second calculation on generated paths, indices and minutes. It has the same formulas and constants, so it catches a slip but not a poor model.
-- That those frequencies are always finite and small enough, and that making a path doesn't panic.
+- The lowest and maximum frequencies, with their blending and rounding, against a second calculation on generated paths, indices and minutes. It has the same formulas and constants, so it catches a slip but not a poor model.
+- That making a path 100 m longer, in the same direction, never moves a limit by more than 0.1 MHz. It's tried on generated paths, where each hop is gained, and where a reflection passes into the dark, which is where the model is steepest.
+- That the frequencies are always finite and small enough, and that making a path doesn't panic.
 - That each of `hf_bands` is inside the allocation that all three ITU regions share. Your license may allow less.
 - That the example above finds those openings, and that a caller can name each failure and check each range.
 - That a lookup's failure is passed on unchanged and ends the asking, and how openings and dates in the wrong order print.

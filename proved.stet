@@ -2,7 +2,7 @@
 // `search` can't make of itself, because they're about the caller's lookup too.
 
 import time { Date }
-import ./bandwindow { Band, Forecast, Indices, RadioPath }
+import ./bandwindow { Band, Forecast, Indices, RadioPath, SolarFlux }
 import ./core/ionosphere
 
 // Any search of a table in memory. It has no `require`, so a search has to take every input.
@@ -38,4 +38,10 @@ pub fn search_any<E>(
   lookup: readonly fn(Date) -> Indices? fails E,
 ) -> List<Forecast> fails bandwindow.BackwardDates | E {
   bandwindow.search(path, first, last, bands, lookup)
+}
+
+// The model only takes a flux as part of an `Indices`, so no forecast is made from 999 or more.
+pub proof fn a_flux_of_999_is_no_reading(indices: Indices, number: Int) {
+  claim indices.solar_flux < 999
+  claim SolarFlux.of(number) == if 1 <= number <= 998 { some(number) } else { none }
 }

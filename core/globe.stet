@@ -52,6 +52,20 @@ pub type RadioPath {
   // No hop is longer than 3,500 km, give or take a millimeter of rounding.
   claim 0.0 <= @distance_km <= 3500.000_001 * F64(@own_hops.midpoints.size)
 
+  // It's blended exactly if it's less than 500 km too long for one hop fewer.
+  claim (@blend is not none)
+    == (@own_hops.midpoints.size > 1
+      and km_beyond(@distance_km, @own_hops.midpoints.size - 1) < 500.0)
+  claim if @blend is some(blend) {
+    blend.fewer_hops.midpoints.size == @own_hops.midpoints.size - 1
+      and blend.fewer_hops.aim_km == 3500.0
+      and (blend.own_share * 500.0 - km_beyond(@distance_km, @own_hops.midpoints.size - 1)).abs()
+        <= 1e-6
+  }
+
+// How much longer a path is than this many hops could cover.
+spec fn km_beyond(distance_km: F64, hops: Int) -> F64 { distance_km - F64(hops) * 3500.0 }
+
 pub fn RadioPath.new(from: Place, to: Place, route: Route = :short) -> RadioPath
     fails NoSingleRoute {
   start = direction(from.latitude, from.longitude)
@@ -70,8 +84,7 @@ pub fn RadioPath.new(from: Place, to: Place, route: Route = :short) -> RadioPath
   }
 
   distance_km = angle.abs() * earth_radius_km
-  hops = (distance_km / longest_hop_km).ceil().to_int(1, 12)
-    else panic("12 hops go all the way round the Earth")
+  hops = fewest_hops(distance_km)
 
   ahead = axis.scale(1.0 / axis.length()).cross(start)
   own_hops = Hops {
@@ -79,8 +92,7 @@ pub fn RadioPath.new(from: Place, to: Place, route: Route = :short) -> RadioPath
     aim_km: distance_km / F64(hops),
   }
 
-  excess_km = distance_km - F64(hops - 1) * longest_hop_km
-  if hops == 1 or excess_km >= blend_km { return RadioPath { distance_km, own_hops } }
+  own_share = share_gained(distance_km, hops) else return RadioPath { distance_km, own_hops }
 
   // These are a little longer than any antenna can aim for, so they take the longest hop's angle.
   fewer_hops = Hops {
@@ -88,12 +100,35 @@ pub fn RadioPath.new(from: Place, to: Place, route: Route = :short) -> RadioPath
     aim_km: longest_hop_km,
   }
 
-  RadioPath { distance_km, own_hops, blend: Blend { fewer_hops, own_share: excess_km / blend_km } }
+  RadioPath { distance_km, own_hops, blend: Blend { fewer_hops, own_share } }
+}
+
+fn fewest_hops(distance_km: F64) -> Int {
+  claim 1 <= result <= 12
+  claim 3499.999_999 * F64(result - 1) <= distance_km <= 3500.000_001 * F64(result)
+
+  (distance_km / longest_hop_km).ceil().to_int(1, 12)
+    else panic("12 hops go all the way round the Earth")
+}
+
+// How much of its last hop a path has gained, or none if it has all of it.
+fn share_gained(distance_km: F64, hops: Int) -> F64? {
+  spec over_km = km_beyond(distance_km, hops - 1)
+
+  proved require 1 <= hops <= 12, 0.0 <= distance_km <= 50_000.0
+
+  claim (result is not none) == (hops > 1 and over_km < 500.0)
+  claim if result is some(share) { (share * 500.0 - over_km).abs() <= 1e-6 }
+
+  excess_km = distance_km - F64(hops - 1) * longest_hop_km
+  if hops > 1 and excess_km < blend_km { excess_km / blend_km } else { none }
 }
 
 // The midpoints of equal hops along an arc, which turns through `angle` from `start` toward
 // `ahead`.
 fn midpoints_of(hops: Size, start: Vec3<F64>, ahead: Vec3<F64>, angle: F64) -> List<Vec3<F64>> {
+  claim result.size == hops
+
   List.filled_by(hops, hop => {
     turned = angle * (F64(hop) + 0.5) / F64(hops)
     start.scale(turned.cos()) + ahead.scale(turned.sin())
