@@ -180,6 +180,15 @@ pub fn search<E>(
 
   if last < first { fail BackwardDates { first, last } }
   readings = first.through(last).map(date => ask(date, lookup))
+
+  // A date's reading is found by counting days. The proofs above are much quicker for knowing it.
+  prove every at: UtcMinute {
+    if first <= at.date <= last {
+      reading = readings[time.days_between(first, at.date)]
+      reading.date == at.date and reading.indices == lookup(at.date)
+    }
+  }
+
   forecasts(path, readings, bands)
 }
 
