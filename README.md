@@ -83,7 +83,7 @@ The path is cut into equal hops of up to 3,500 km, each reflected 300 km above i
 
 A path gains each hop gradually, over the 500 km after each multiple of 3,500 km, so its limits don't jump there. Say that it's d km longer than n times 3,500, by either route, where n is 1 or more and d is under 500.
 - Its lowest and maximum are worked out twice. Once is with n + 1 hops, as above. The other is with n equal hops, reflected and absorbed above their own midpoints, but at the angle of a hop of exactly 3,500 km. Each of the two lowests is at least 1.4 MHz.
-- Each limit is d/500 of the figure for n + 1 hops, and the rest of the figure for n. Only then is it rounded, and the optimum is 85% of that maximum.
+- The path's lowest and maximum are each d/500 of the figure for n + 1 hops, and the rest of the figure for n. Only then are they rounded, and the optimum is 85% of that maximum.
 - The path still reports its real length, and n + 1 hops.
 
 It's a rough guide, and hasn't been compared with measurements. It leaves out power, antennas, noise, sporadic E, the winter and equatorial anomalies, and everything that opens VHF.
@@ -97,7 +97,7 @@ It's a rough guide, and hasn't been compared with measurements. It leaves out po
 - A search fails exactly when its dates are backward or the lookup fails. One that succeeds has asked for each date once, in order.
 - A search always ends, for any dates and bands. It could only panic if the model gave a frequency that's not a finite number, or is too large to hold.
 - A path reports enough hops for none to be longer than 3,500 km, and a caller can't change its length.
-- A path is marked for blending exactly when it's less than 500 km too long for one hop fewer, and then with that count of hops and the share that the model gives. Blending the limits by that share is only tested.
+- A path counts as still gaining a hop exactly when it has two or more, and is less than 500 km too long for one fewer. Its n and d/500 are then those in the model above. Blending the limits by them is only tested.
 - A flux passes the check exactly when it's from 1 to 998. No `Indices` holds 999 or more, so no forecast is made from such a flux.
 - The optimum is 85% of the maximum, rounded down to a kilohertz.
 - A flux under 64 is turned into no sunspots, and any other into some.
