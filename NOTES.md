@@ -9,10 +9,12 @@ None.
 3. A band's openings are in order, and no two overlap or touch.
 4. An opening that runs past midnight is one opening, and is never split.
 5. A day with no indices is shown as missing. It's never filled in, and never shown as open or as closed.
-6. A search never changes my table of indices.
+6. A search or a plan never changes my table of indices.
 7. The optimum is always the same fraction of the maximum.
 8. Making a path 100 m longer, in the same direction, never moves any of its limits by more than 0.1 MHz.
 9. No forecast is ever made from a flux of 999 or more.
+10. In every minute of a suggestion, its stretch and its backups, both operators are free and a search shows that band open on that path.
+11. Each suggestion is the best slot left, and there are fewer than I wanted only if none is left.
 
 ## Other rules
 - An opening that runs past midnight is listed whole under each of its days, so no open day looks closed. Each band also has one list for the whole range, which has each opening once.
@@ -25,3 +27,7 @@ None.
 - A day's indices hold from 00:00 to 23:59 UTC, with no smoothing between days. So a band can open or close right at midnight.
 - A solar flux under 64 counts as a spotless sun. Above about 200, more flux adds absorption but no longer raises the maximum.
 - A band that's given twice is reported twice. With no bands the result is empty, though the lookup is still asked.
+- A plan says which path it means by its position in the list given, from 0. A path or a band that's given twice makes its slots twice, so one is a backup of the other.
+- A plan's dates are UTC dates. A slot lies wholly on days of the range that have indices, and a stretch is cut off where an opening is. A free span counts wherever it falls in the range, even if its local date is outside it.
+- A free span whose first and last minutes are the same is one minute long. One whose last is just before its first is 24 hours long.
+- A band that's exactly at the lowest or the optimum is open, with a margin of 0, and can be suggested.
