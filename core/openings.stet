@@ -15,7 +15,11 @@ pub UtcMinute is Shown {
 }
 
 // The time of day alone, as in 22:05.
-pub fn UtcMinute.clock(self) -> Text { "{(@minute / 60).zero_pad(2)}:{(@minute % 60).zero_pad(2)}" }
+pub fn UtcMinute.clock(self) -> Text { clock_text(@minute) }
+
+pub fn clock_text(minute: MinuteOfDay) -> Text {
+  "{(minute / 60).zero_pad(2)}:{(minute % 60).zero_pad(2)}"
+}
 
 // Minutes since the start of 1970. Midnight is no special case in this count, which is why an
 // opening runs straight through it.

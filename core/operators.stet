@@ -1,0 +1,70 @@
+// When two operators are free, and what their own clocks say.
+
+import ./openings { MinuteOfDay, UtcMinute, clock_text, minutes_per_day }
+
+const minutes_per_week = 7 * minutes_per_day
+
+pub table Weekday | title: Str {
+  monday          | "Monday"
+  tuesday         | "Tuesday"
+  wednesday       | "Wednesday"
+  thursday        | "Thursday"
+  friday          | "Friday"
+  saturday        | "Saturday"
+  sunday          | "Sunday"
+}
+
+// A weekday and a time on an operator's own clock. It prints as Friday 17:00.
+pub data LocalTime { weekday: Weekday, minute: MinuteOfDay }
+
+pub LocalTime is Shown {
+  fn text(self) -> Text { "{@weekday.title} {clock_text(@minute)}" }
+}
+
+// Free minutes in local time, every week, which include both `first` and `last`. If `last` is the
+// earlier, it's on the next day.
+pub data FreeSpan { weekday: Weekday, first: MinuteOfDay, last: MinuteOfDay }
+
+fn FreeSpan.has(self, local: LocalTime) -> Bool {
+  days_later = (Int(local.weekday) - Int(@weekday)).floor_mod(7)
+  end = if @last < @first { @last + minutes_per_day } else { @last }
+  @first <= days_later * minutes_per_day + local.minute <= end
+}
+
+// The minutes by which a clock is ahead of UTC, so New York's is -300 in winter.
+pub type UtcOffset = Int where -720 <= it <= 840
+
+// The spans may be in any order, and may overlap or touch.
+pub data Operator { offset: UtcOffset, free: List<FreeSpan> }
+
+pub fn Operator.local_time(self, at: UtcMinute) -> LocalTime { @local_time_in(minute_of_week(at)) }
+
+// This goes by the week and not by the date, since a local date may be off the calendar's ends.
+fn Operator.local_time_in(self, utc: MinuteOfWeek) -> LocalTime {
+  local = (utc + @offset).floor_mod(minutes_per_week)
+  LocalTime { weekday: Weekday.all[local / minutes_per_day], minute: local % minutes_per_day }
+}
+
+fn Operator.is_free_in(self, utc: MinuteOfWeek) -> Bool {
+  local = @local_time_in(utc)
+  @free.any(span => span.has(local))
+}
+
+// Minutes since 00:00 on Monday.
+type MinuteOfWeek = Int where 0 <= it < minutes_per_week
+
+fn minute_of_week(at: UtcMinute) -> MinuteOfWeek {
+  (at.date.weekday() - 1) * minutes_per_day + at.minute
+}
+
+// The minutes in which both operators are free. One week is worked out, so that a long range
+// doesn't go through their spans again for each of its minutes.
+pub type SharedTime { week: List<Bool> } where week.size == minutes_per_week
+
+pub fn SharedTime.new(operators: [Operator; 2]) -> SharedTime {
+  SharedTime {
+    week: List.filled_by(minutes_per_week, utc => operators.all(each => each.is_free_in(utc))),
+  }
+}
+
+pub fn SharedTime.has(self, at: UtcMinute) -> Bool { @week[minute_of_week(at)] }
