@@ -1,7 +1,7 @@
 // Finds the UTC minutes in which each amateur band is open over a radio path.
 //
 // A band is open in a minute if its frequency is at or above the path's lowest usable frequency,
-// and at or below its optimum. Start with `search`.
+// and at or below its optimum. Start with `search`, or with `plan` to arrange a contact.
 
 pub module
 
@@ -11,8 +11,13 @@ import time { Date }
 import ./core/days
 import ./core/globe
 import ./core/ionosphere
+import ./core/margins { Scores, utc_minute }
 import ./core/openings { are_sorted_and_apart, covers, minutes_per_day }
+import ./core/operators
 import ./core/scan { Reading, is_open, is_usable }
+import ./core/slots { Slot }
+
+part planning
 
 pub type Latitude = globe.Latitude
 pub type Longitude = globe.Longitude

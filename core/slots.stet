@@ -88,3 +88,13 @@ pub fn slots_from(scores: Scores, start: Size, length: ContactMinutes) -> List<S
 
   found.sorted_by(slot => (-slot.margin, slot.path, slot.band))
 }
+
+// The first and last minutes of the whole usable run that a slot is in.
+pub fn stretch_of(row: [Score], start: Size) -> (Size, Size) {
+  proved require start < row.size
+
+  var first = start, last = start
+  while first > 0 and row[first - 1] != unusable { first -= 1 }
+  while last + 1 < row.size and row[last + 1] != unusable { last += 1 }
+  (first, last)
+}

@@ -47,3 +47,9 @@ test "joining shorter runs finds each run's worst score" (row: List<Score>) {
       == List.filled_by(row.size - length + 1, start => row[start..start + length].min())
   }
 }
+
+test "a stretch ends at an unusable minute, or at an end of the range" {
+  row: List<Score> = [0, 5, -1, 0, 9, 0, -1, 3]
+  expect [0, 1, 3, 4, 5, 7].map(start => stretch_of(row, start))
+    == [(0, 1), (0, 1), (3, 5), (3, 5), (3, 5), (7, 7)]
+}

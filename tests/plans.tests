@@ -1,0 +1,221 @@
+// Plans as a caller sees them.
+
+import bandwindow {
+  BackwardDates, Band, ContactMinutes, FreeSpan, GapMinutes, Indices, MinuteOfDay, Operator, Place,
+  Plan, RadioPath, Request, Suggestion, SuggestionCount, UtcOffset, Weekday, Megahertz,
+}
+import sim
+import system { FakeLog }
+import tasks
+import time { Date }
+
+const london = Place { latitude: 51.507, longitude: -0.128 }
+const new_york = Place { latitude: 40.713, longitude: -74.006 }
+const sydney = Place { latitude: -33.869, longitude: 151.209 }
+const delhi = Place { latitude: 28.614, longitude: 77.209 }
+const quiet = Indices { solar_flux: 150, a_index: 7 }
+
+fn atlantic() -> RadioPath { RadioPath(london, new_york) }
+
+// The 8th is a Friday.
+fn january(day: time.Day) -> Date { Date { year: 2027, month: 1, day } }
+
+fn bands_at(frequencies: [Megahertz]) -> List<Band> {
+  frequencies.map(frequency => Band { name: frequency.text().without_trailing_zeros(), frequency })
+}
+
+// The times are written as on a clock, so 1930 is 19:30.
+fn span(weekday: Weekday, first: Size, last: Size) -> FreeSpan {
+  FreeSpan { weekday, first: first / 100 * 60 + first % 100, last: last / 100 * 60 + last % 100 }
+}
+
+fn daily(offset: UtcOffset, first: Size, last: Size) -> Operator {
+  Operator { offset, free: Weekday.all.map(weekday => span(weekday, first, last)) }
+}
+
+fn slot_text(found: Suggestion) -> Text {
+  "{found.first} to {found.last}, path {found.path}, {found.band.name} MHz, margin {found.margin}"
+}
+
+fn local_texts(found: Suggestion) -> List<Text> { found.local_starts.map(local => "{local}") }
+
+fn backup_texts(found: Suggestion) -> List<Text> {
+  found.backups.map(backup => "path {backup.path}, {backup.band.name} MHz, margin {backup.margin}")
+}
+
+test "a weekend between London and New York" {
+  in_london = [span(:friday, 1900, 2259), span(:saturday, 900, 1759), span(:sunday, 900, 1759)]
+  in_new_york = [span(:friday, 1700, 2159), span(:saturday, 800, 1159), span(:sunday, 800, 1159)]
+  found = bandwindow.plan(
+    [atlantic()],
+    january(8),
+    january(10),
+    bands_at([3.6, 7.1, 14.1, 21.1]),
+    [
+      Operator { offset: 0, free: in_london.list() },
+      Operator { offset: -300, free: in_new_york.list() },
+    ],
+    Request { length: 30, gap: 120, wanted: 5 },
+    _ => quiet,
+  )
+
+  expect found.missing.is_empty()
+  expect found.suggestions.map(slot_text) == [
+    "2027-01-08 22:00 to 2027-01-08 22:29, path 0, 3.6 MHz, margin 61",
+    "2027-01-09 16:06 to 2027-01-09 16:35, path 0, 14.1 MHz, margin 43",
+    "2027-01-10 16:10 to 2027-01-10 16:39, path 0, 14.1 MHz, margin 43",
+    "2027-01-10 13:38 to 2027-01-10 14:07, path 0, 14.1 MHz, margin 32",
+    "2027-01-09 13:34 to 2027-01-09 14:03, path 0, 14.1 MHz, margin 31",
+  ]
+
+  best = found.suggestions[0]
+  expect local_texts(best) == ["Friday 22:00", "Friday 17:00"]
+  expect "{best.stretch}" == "2027-01-08 22:00 to 2027-01-08 22:59"
+  expect backup_texts(best) == ["path 0, 7.1 MHz, margin 47"]
+  for later in found.suggestions[1..] {
+    expect later.backups.is_empty()
+    expect "{later.stretch}" == "{later.first.date} 13:00 to {later.first.date} 16:59"
+  }
+}
+
+test "both routes to Sydney are used, and the lookup is asked once" with Log = FakeLog.new() {
+  date = Date { year: 2027, month: 6, day: 19 }
+  found = bandwindow.plan(
+    [RadioPath(london, sydney), RadioPath(london, sydney, :long)],
+    date,
+    date,
+    bands_at([7.1, 10.12, 14.1]),
+    [daily(60, 600, 2259), daily(600, 600, 2259)],
+    Request { length: 30, gap: 240, wanted: 3 },
+    asked => {
+      Log.line("{asked.month}/{asked.day}")
+      quiet
+    },
+  ).suggestions
+
+  expect found.map(slot_text) == [
+    "2027-06-19 20:00 to 2027-06-19 20:29, path 0, 7.1 MHz, margin 59",
+    "2027-06-19 05:00 to 2027-06-19 05:29, path 1, 7.1 MHz, margin 29",
+  ]
+
+  expect found.map(each => "{each.stretch}")
+    == ["2027-06-19 20:00 to 2027-06-19 21:54", "2027-06-19 05:00 to 2027-06-19 07:18"]
+  expect local_texts(found[0]) == ["Saturday 21:00", "Sunday 06:00"]
+  expect found.map(backup_texts)
+    == [["path 0, 10.12 MHz, margin 11"], ["path 1, 10.12 MHz, margin 8"]]
+  expect Log.lines == ["6/19"]
+}
+
+fn sunday_night() -> [Operator; 2] {
+  [
+    Operator { offset: 0, free: [span(:sunday, 2200, 159)] },
+    Operator { offset: -300, free: [span(:sunday, 1930, 2159), span(:sunday, 1700, 1929)] },
+  ]
+}
+
+fn sunday_only(date: Date) -> Indices? {
+  if date == january(10) { quiet } else { none }
+}
+
+fn plan_sunday(length: ContactMinutes, lookup: readonly fn(Date) -> Indices?) -> Plan {
+  request = Request { length, gap: 0, wanted: 3 }
+  bands = bands_at([7.1])
+  bandwindow.plan([atlantic()], january(10), january(11), bands, sunday_night(), request, lookup)
+}
+
+test "a slot runs past midnight, into Monday, and through spans that touch" {
+  expect plan_sunday(240, _ => quiet).suggestions.map(slot_text)
+    == ["2027-01-10 22:00 to 2027-01-11 01:59, path 0, 7.1 MHz, margin 47"]
+  expect plan_sunday(241, _ => quiet) == Plan { suggestions: [], missing: [] }
+}
+
+test "a slot and its stretch stop at a missing day" {
+  expect plan_sunday(240, sunday_only) == Plan { suggestions: [], missing: [january(11)] }
+
+  shorter = plan_sunday(120, sunday_only)
+  [only] = shorter.suggestions else panic("there's one")
+  expect "{only.first} to {only.last}" == "2027-01-10 22:00 to 2027-01-10 23:59"
+  expect "{only.stretch}" == "2027-01-10 22:00 to 2027-01-10 23:59"
+  expect shorter.missing == [january(11)]
+}
+
+fn plan_delhi(gap: GapMinutes) -> List<Suggestion> {
+  pair = [
+    Operator { offset: 0, free: [span(:friday, 2000, 2129)] },
+    Operator { offset: 330, free: [span(:saturday, 100, 359)] },
+  ]
+
+  paths = [RadioPath(london, delhi)]
+  request = Request { length: 30, gap, wanted: 5 }
+  bandwindow.plan(
+    paths,
+    january(8),
+    january(8),
+    bands_at([7.1]),
+    pair,
+    request,
+    _ => quiet,
+  ).suggestions
+}
+
+test "the gap counts the minutes between one suggestion's last and another's first" {
+  expect plan_delhi(0).map(found => (found.first.clock(), found.margin))
+    == [("20:00", 55), ("20:30", 55), ("21:00", 55)]
+  expect local_texts(plan_delhi(0)[0]) == ["Friday 20:00", "Saturday 01:30"]
+  expect plan_delhi(30).map(found => found.first.clock()) == ["20:00", "21:00"]
+  expect plan_delhi(31).map(found => found.first.clock()) == ["20:00"]
+}
+
+test "a path that's given twice is its own first backup" {
+  [only] = bandwindow.plan(
+    [atlantic(), atlantic()],
+    january(8),
+    january(8),
+    bands_at([3.6, 7.1]),
+    [daily(0, 0, 2359), daily(-300, 0, 2359)],
+    Request { length: 60, gap: 0, wanted: 1 },
+    _ => quiet,
+  ).suggestions else panic("one was wanted")
+
+  expect slot_text(only) == "2027-01-08 00:00 to 2027-01-08 00:59, path 0, 3.6 MHz, margin 61"
+  expect "{only.stretch}" == "2027-01-08 00:00 to 2027-01-08 10:07"
+  expect backup_texts(only)
+    == ["path 1, 3.6 MHz, margin 61", "path 0, 7.1 MHz, margin 47", "path 1, 7.1 MHz, margin 47"]
+}
+
+type Lack = paths | bands | spans
+
+test "with no paths, bands or spans there are no suggestions, but missing dates are listed" {
+  lack = each(Lack.all)
+  paths = [atlantic()][..if lack is :paths { 0 } else { 1 }]
+  bands = bands_at([7.1])[..if lack is :bands { 0 } else { 1 }]
+  var pair = sunday_night()
+  if lack is :spans { pair[0].free.clear() }
+
+  request = Request { length: each(120, 240), gap: 0, wanted: 3 }
+  expect bandwindow.plan(paths, january(10), january(11), bands, pair, request, sunday_only)
+    == Plan { suggestions: [], missing: [january(11)] }
+}
+
+test "backward dates fail as in a search" {
+  (first, last) = (january(11), january(10))
+  request = Request { length: 120, gap: 0, wanted: 3 }
+  bands = bands_at([7.1])
+  expect bandwindow.plan(
+    [atlantic()],
+    first,
+    last,
+    bands,
+    sunday_night(),
+    request,
+    sunday_only,
+  ) fails BackwardDates { first, last }
+}
+
+test "a caller can check each of a plan's numbers" {
+  expect [-721, -720, 840, 841].map(n => UtcOffset.of(n)) == [none, -720, 840, none]
+  expect [0, 1, 1440, 1441].map(n => ContactMinutes.of(n)) == [none, 1, 1440, none]
+  expect [-1, 0, 10_080, 10_081].map(n => GapMinutes.of(n)) == [none, 0, 10_080, none]
+  expect [0, 1, 100, 101].map(n => SuggestionCount.of(n)) == [none, 1, 100, none]
+  expect [-1, 0, 1439, 1440].map(n => MinuteOfDay.of(n)) == [none, 0, 1439, none]
+}
