@@ -219,3 +219,63 @@ test "a caller can check each of a plan's numbers" {
   expect [0, 1, 100, 101].map(n => SuggestionCount.of(n)) == [none, 1, 100, none]
   expect [-1, 0, 1439, 1440].map(n => MinuteOfDay.of(n)) == [none, 0, 1439, none]
 }
+
+fn unchecked(offset: Int, length: Int, gap: Int, wanted: Int) -> (Operator, Request) {
+  tasks.isolated(() => (Operator { offset, free: [] }, Request { length, gap, wanted }))
+}
+
+test "a number outside its range is a panic" {
+  expect unchecked(-720, 1, 0, 1).1.length == 1
+    and unchecked(840, 1440, 10_080, 100).0.offset == 840
+
+  sim.allow_panics(1)
+  (offset, length, gap, wanted) = each(
+    (-721, 1, 0, 1),
+    (841, 1, 0, 1),
+    (0, 0, 0, 1),
+    (0, 1441, 0, 1),
+    (0, 1, -1, 1),
+    (0, 1, 10_081, 1),
+    (0, 1, 0, 0),
+    (0, 1, 0, 101),
+  )
+
+  expect unchecked(offset, length, gap, wanted) fails tasks.StopReport { reason: :panic, .. }
+}
+
+data Unreadable { date: Date }
+
+test "dates are asked for in order, and a failure is passed on and ends the asking"
+    with Log = FakeLog.new() {
+  paths = [atlantic(), atlantic()][..each(0..=2)]
+  request = Request { length: 1, gap: 0, wanted: 1 }
+  expect bandwindow.plan(paths, january(9), january(13), [], sunday_night(), request, date => {
+    Log.line("{date.day}")
+    if date == january(12) { fail Unreadable { date } }
+    sunday_only(date)
+  }) fails Unreadable { date: january(12) }
+
+  expect Log.lines == ["9", "10", "11", "12"]
+}
+
+test "the calendar's first and last days can be planned, though a local date is beyond them" {
+  (date, locals) = each(
+    (Date { year: 0, month: 1, day: 1 }, "Friday 12:00, Saturday 14:00"),
+    (Date { year: 9999, month: 12, day: 31 }, "Thursday 12:00, Friday 14:00"),
+  )
+
+  pair = [daily(-720, 0, 2359), daily(840, 0, 2359)]
+  request = Request { length: 1440, gap: 10_080, wanted: 100 }
+  [only] = bandwindow.plan(
+    [atlantic()],
+    date,
+    date,
+    bands_at([10.1]),
+    pair,
+    request,
+    _ => quiet,
+  ).suggestions else panic("30 m is open all day")
+
+  expect "{only.first} to {only.last}" == "{date} 00:00 to {date} 23:59"
+  expect local_texts(only).join(", ") == locals
+}
