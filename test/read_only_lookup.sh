@@ -1,14 +1,15 @@
 #!/bin/sh
-# A search never changes the caller's table, because a lookup that could isn't compiled. No test in
-# Stet can show that, so this checks small programs that differ only in their lookup. The ones that
-# only read have to pass, and each of the others has to be refused for its own reason.
+# A search or a plan never changes the caller's table, because a lookup that could isn't compiled.
+# No test in Stet can show that, so this checks small programs that differ only in their lookup. The
+# ones that only read have to pass, and each of the others has to be refused for its own reason.
 set -eu
 
 mkdir -p tmp
 folder=$(mktemp -d tmp/lookup_XXXXXX)
 trap 'rm -rf "$folder"' EXIT
 
-# Checks a program whose lookup has the body $1, and leaves what stet said in the file "said".
+# Checks a program that makes $call with a lookup whose body is $1, and leaves what stet said in the
+# file "said".
 check() {
   cat > "$folder/main.stet" <<END
 import bandwindow { Indices, Place, RadioPath }
@@ -35,7 +36,7 @@ fn main() {
   io.save("solar.txt", "{today}")
 
   with Bulletins = Inbox { unread: solar } {
-    _ = bandwindow.search(RadioPath(here, here), today, today, bandwindow.hf_bands, date => {
+    _ = bandwindow.$call, date => {
       $1
     })
   }
@@ -45,7 +46,7 @@ END
 }
 
 wrong() {
-  echo "$1"
+  echo "In ${call%%(*}: $1"
   cat "$folder/said"
   exit 1
 }
@@ -59,11 +60,18 @@ refuses() {
   grep -q "error: $1:" "$folder/said" || wrong "This lookup wasn't refused as $1: $2"
 }
 
-accepts 'solar.get(date)'
-refuses capture-edited 'solar.swap_remove(date)'
+search='search(RadioPath(here, here), today, today, bandwindow.hf_bands'
+operator='bandwindow.Operator { offset: 0, free: [] }'
+request='bandwindow.Request { length: 1, gap: 0, wanted: 1 }'
+plan="plan([RadioPath(here, here)], today, today, [], [$operator, $operator], $request"
 
-accepts 'Bulletins.peek(date)'
-refuses effect-not-allowed 'Bulletins.consume(date)'
+for call in "$search" "$plan"; do
+  accepts 'solar.get(date)'
+  refuses capture-edited 'solar.swap_remove(date)'
 
-accepts '_ = io.read("solar.txt"); solar.get(date)'
-refuses effect-not-allowed 'io.save("solar.txt", ""); solar.get(date)'
+  accepts 'Bulletins.peek(date)'
+  refuses effect-not-allowed 'Bulletins.consume(date)'
+
+  accepts '_ = io.read("solar.txt"); solar.get(date)'
+  refuses effect-not-allowed 'io.save("solar.txt", ""); solar.get(date)'
+done
