@@ -72,6 +72,8 @@ fn suggest(
   pair: [Operator; 2],
   request: Request,
 ) -> List<Suggestion> {
+  proved require scan.are_consecutive(readings)
+
   scores = margins.scores_of(paths, readings, bands.map(band => band.frequency), pair)
   slots.choose(scores, readings.size * minutes_per_day, request)
     .map(slot => suggestion_of(slot, scores, readings, bands, pair, request.length))
@@ -85,6 +87,9 @@ fn suggestion_of(
   pair: [Operator; 2],
   length: ContactMinutes,
 ) -> Suggestion {
+  proved require scan.are_consecutive(readings), slot.is_in(scores, length)
+  proved require margins.has_shape(scores, scores.size, bands.size, readings.size * minutes_per_day)
+
   first = utc_minute(readings, slot.start)
   (from, to) = slots.stretch_of(scores[slot.path][slot.band], slot.start)
   others = slots.slots_from(scores, slot.start, length).filter(other => other != slot)

@@ -26,6 +26,17 @@ pub LocalTime is Shown {
 pub data FreeSpan { weekday: Weekday, first: MinuteOfDay, last: MinuteOfDay }
 
 fn FreeSpan.has(self, local: LocalTime) -> Bool {
+  spec is_same_day = local.weekday == @weekday
+  spec is_next_day =
+    Int(local.weekday) == Int(@weekday) + 1 or (@weekday is :sunday and local.weekday is :monday)
+
+  claim result
+    == if @first <= @last {
+      is_same_day and @first <= local.minute <= @last
+    } else {
+      (is_same_day and local.minute >= @first) or (is_next_day and local.minute <= @last)
+    }
+
   days_later = (Int(local.weekday) - Int(@weekday)).floor_mod(7)
   end = if @last < @first { @last + minutes_per_day } else { @last }
   @first <= days_later * minutes_per_day + local.minute <= end
@@ -37,7 +48,21 @@ pub type UtcOffset = Int where -720 <= it <= 840
 // The spans may be in any order, and may overlap or touch.
 pub data Operator { offset: UtcOffset, free: List<FreeSpan> }
 
-pub fn Operator.local_time(self, at: UtcMinute) -> LocalTime { @local_time_in(minute_of_week(at)) }
+pub fn Operator.local_time(self, at: UtcMinute) -> LocalTime {
+  spec number = at.number() + @offset
+
+  // Minutes are numbered from the start of 1970, which was a Thursday.
+  claim result.minute == number.floor_mod(24 * 60)
+  claim Int(result.weekday) == (number.floor_div(24 * 60) + Int(Weekday.thursday)).floor_mod(7)
+
+  @local_time_in(minute_of_week(at))
+}
+
+pub spec fn are_free(pair: [Operator; 2], at: UtcMinute) -> Bool {
+  every operator in pair {
+    any span in operator.free { span.has(operator.local_time(at)) }
+  }
+}
 
 // This goes by the week and not by the date, since a local date may be off the calendar's ends.
 fn Operator.local_time_in(self, utc: MinuteOfWeek) -> LocalTime {
@@ -62,6 +87,8 @@ fn minute_of_week(at: UtcMinute) -> MinuteOfWeek {
 pub type SharedTime { week: List<Bool> } where week.size == minutes_per_week
 
 pub fn SharedTime.new(operators: [Operator; 2]) -> SharedTime {
+  claim every at: UtcMinute { result.has(at) == are_free(operators, at) }
+
   SharedTime {
     week: List.filled_by(minutes_per_week, utc => operators.all(each => each.is_free_in(utc))),
   }
