@@ -11,9 +11,9 @@ import time { Date }
 import ./core/days
 import ./core/globe
 import ./core/ionosphere
-import ./core/margins { Scores, utc_minute }
+import ./core/margins { Scores, margin_at, unusable, utc_minute }
 import ./core/openings { are_sorted_and_apart, covers, minutes_per_day }
-import ./core/operators
+import ./core/operators { are_free }
 import ./core/scan { Reading, is_open, is_usable }
 import ./core/slots { Slot }
 

@@ -56,13 +56,58 @@ pub fn plan<E>(
   request: Request,
   lookup: readonly fn(Date) -> Indices? fails E,
 ) -> Plan fails BackwardDates | E {
+  claim succeeds == (first <= last and every date in first.through(last) { lookup(date) returns _ })
+
+  // The missing dates are just those of the range that the lookup has nothing for, in order.
+  claim if succeeds {
+    (every date: Date {
+      result.missing.has(date) == (first <= date <= last and lookup(date) is none)
+    })
+      and every j in 0..result.missing.size {
+        every i in 0..j { result.missing[i] < result.missing[j] }
+      }
+  }
+
+  claim if succeeds {
+    readings = first.through(last).map(date => Reading { date, indices: lookup(date) })
+    result.suggestions == suggest(paths, readings, bands, pair, request)
+  }
+
+  // The lookup is asked once for each date, in order.
+  claim before ask(date) {
+    date <= last and time.days_between(first, date) == ask.calls.size
+  }
+
+  claim if succeeds { ask.calls.size == time.days_between(first, last) + 1 }
+
   if last < first { fail BackwardDates { first, last } }
   readings = first.through(last).map(date => ask(date, lookup))
 
+  prove every date: Date {
+    if first <= date <= last {
+      reading = readings[time.days_between(first, date)]
+      reading.date == date and reading.indices == lookup(date)
+    }
+  }
+
   Plan {
     suggestions: suggest(paths, readings, bands, pair, request),
-    missing: readings.filter(reading => reading.indices is none).map(reading => reading.date),
+    missing: missing_of(readings),
   }
+}
+
+fn missing_of(readings: [Reading]) -> List<Date> {
+  proved require scan.are_consecutive(readings)
+
+  claim every date: Date {
+    result.has(date) == readings.has(Reading { date, indices: none })
+  }
+
+  claim every j in 0..result.size {
+    every i in 0..j { result[i] < result[j] }
+  }
+
+  readings.filter(reading => reading.indices is none).map(reading => reading.date)
 }
 
 fn suggest(
@@ -72,11 +117,79 @@ fn suggest(
   pair: [Operator; 2],
   request: Request,
 ) -> List<Suggestion> {
+  spec all_scores = margins.scores_of(paths, readings, bands.map(band => band.frequency), pair)
+  spec chosen = slots.choose(all_scores, readings.size * minutes_per_day, request)
+
   proved require scan.are_consecutive(readings)
+
+  claim never panics except [ionosphere.to_megahertz, margins.score_of]
+  claim terminates
+
+  claim result.size == chosen.size
+  claim every i, found in result {
+    found.shows(chosen[i], all_scores, readings, bands, pair, request.length)
+  }
 
   scores = margins.scores_of(paths, readings, bands.map(band => band.frequency), pair)
   slots.choose(scores, readings.size * minutes_per_day, request)
     .map(slot => suggestion_of(slot, scores, readings, bands, pair, request.length))
+}
+
+// The suggestion is this slot, with its local times, its whole stretch and all its backups.
+spec fn Suggestion.shows(
+  self,
+  slot: Slot,
+  scores: Scores,
+  readings: [Reading],
+  bands: [Band],
+  pair: [Operator; 2],
+  length: ContactMinutes,
+) -> Bool {
+  if readings.is_empty()
+      or not slot.is_in(scores, length)
+      or not margins.has_shape(scores, scores.size, bands.size, readings.size * minutes_per_day) {
+    return false
+  }
+
+  origin = readings[0].date.day_number() * minutes_per_day
+  row = scores[slot.path][slot.band]
+  from = @stretch.first.number() - origin
+  to = @stretch.last.number() - origin
+
+  @path == slot.path
+    and @band == bands[slot.band]
+    and @margin == slot.margin
+    and @first.number() == origin + slot.start
+    and @last.number() == origin + slot.start + length - 1
+    and @local_starts[0] == pair[0].local_time(@first)
+    and @local_starts[1] == pair[1].local_time(@first)
+    and 0 <= from <= slot.start
+    and slot.start + length - 1 <= to < row.size
+    and (every minute in from..=to { row[minute] != unusable })
+    and (from == 0 or row[from - 1] == unusable)
+    and (to == row.size - 1 or row[to + 1] == unusable)
+    and @backups == backups_of(slot, scores, bands, length)
+}
+
+fn backups_of(slot: Slot, scores: Scores, bands: [Band], length: ContactMinutes) -> List<Backup> {
+  proved require every rows in scores {
+    rows.size == bands.size and every row in rows { slot.start + length <= row.size }
+  }
+
+  spec others = slots.slots_from(scores, slot.start, length).filter(other => other != slot)
+
+  claim result.size == others.size
+  claim every i, backup in result {
+    others[i].is_in(scores, length)
+      and others[i].start == slot.start
+      and backup.path == others[i].path
+      and backup.band == bands[others[i].band]
+      and backup.margin == others[i].margin
+  }
+
+  slots.slots_from(scores, slot.start, length)
+    .filter(other => other != slot)
+    .map(other => Backup { path: other.path, band: bands[other.band], margin: other.margin })
 }
 
 fn suggestion_of(
@@ -90,9 +203,10 @@ fn suggestion_of(
   proved require scan.are_consecutive(readings), slot.is_in(scores, length)
   proved require margins.has_shape(scores, scores.size, bands.size, readings.size * minutes_per_day)
 
+  claim result.shows(slot, scores, readings, bands, pair, length)
+
   first = utc_minute(readings, slot.start)
   (from, to) = slots.stretch_of(scores[slot.path][slot.band], slot.start)
-  others = slots.slots_from(scores, slot.start, length).filter(other => other != slot)
 
   Suggestion {
     path: slot.path,
@@ -102,10 +216,6 @@ fn suggestion_of(
     margin: slot.margin,
     local_starts: [pair[0].local_time(first), pair[1].local_time(first)],
     stretch: Opening { first: utc_minute(readings, from), last: utc_minute(readings, to) },
-    backups: others.map(other => Backup {
-      path: other.path,
-      band: bands[other.band],
-      margin: other.margin,
-    }),
+    backups: backups_of(slot, scores, bands, length),
   }
 }

@@ -2,8 +2,9 @@
 // `search` can't make of itself, because they're about the caller's lookup too.
 
 import time { Date }
-import ./bandwindow { Band, Forecast, Indices, RadioPath, SolarFlux }
+import ./bandwindow { Band, Forecast, Indices, Operator, Plan, RadioPath, Request, SolarFlux }
 import ./core/ionosphere
+import ./core/margins
 
 // Any search of a table in memory. It has no `require`, so a search has to take every input.
 pub fn search_table(
@@ -44,4 +45,39 @@ pub fn search_any<E>(
 pub proof fn a_flux_of_999_is_no_reading(indices: Indices, number: Int) {
   claim indices.solar_flux < 999
   claim SolarFlux.of(number) == if 1 <= number <= 998 { some(number) } else { none }
+}
+
+// Any plan from a table in memory, as `search_table` is for a search.
+pub fn plan_table(
+  paths: [RadioPath],
+  first: Date,
+  last: Date,
+  bands: [Band],
+  pair: [Operator; 2],
+  request: Request,
+  solar: Map<Date, Indices>,
+) -> Plan {
+  claim never panics except [ionosphere.to_megahertz, margins.score_of]
+  claim terminates
+
+  claim before look_up(_, date) {
+    date <= last and time.days_between(first, date) == look_up.calls.size
+  }
+
+  claim if succeeds { look_up.calls.size == time.days_between(first, last) + 1 }
+
+  bandwindow.plan(paths, first, last, bands, pair, request, date => look_up(solar, date))
+}
+
+// This has `plan`'s own claims cover any lookup, as `search_any` does for a search's.
+pub fn plan_any<E>(
+  paths: [RadioPath],
+  first: Date,
+  last: Date,
+  bands: [Band],
+  pair: [Operator; 2],
+  request: Request,
+  lookup: readonly fn(Date) -> Indices? fails E,
+) -> Plan fails bandwindow.BackwardDates | E {
+  bandwindow.plan(paths, first, last, bands, pair, request, lookup)
 }
