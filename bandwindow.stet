@@ -17,7 +17,7 @@ import ./core/operators { are_free }
 import ./core/scan { Reading, is_open, is_usable }
 import ./core/slots { Slot }
 
-part planning
+part planning, planning_rules, proofs/planning_lemmas
 
 pub type Latitude = globe.Latitude
 pub type Longitude = globe.Longitude

@@ -68,9 +68,18 @@ pub fn plan<E>(
       }
   }
 
+  // Each suggestion is the best slot left, and there are fewer than were wanted only if none is.
   claim if succeeds {
     readings = first.through(last).map(date => Reading { date, indices: lookup(date) })
-    result.suggestions == suggest(paths, readings, bands, pair, request)
+    given = Given { paths, readings, bands, pair, request }
+    result.suggestions == suggest(given) and given.are_the_best(result.suggestions)
+  }
+
+  // Nobody is sent to a minute when an operator is busy, or that a search wouldn't show as open.
+  claim if succeeds {
+    readings = first.through(last).map(date => Reading { date, indices: lookup(date) })
+    given = Given { paths, readings, bands, pair, request }
+    every found in result.suggestions { given.can_use_all_of(found) }
   }
 
   // The lookup is asked once for each date, in order.
@@ -90,10 +99,15 @@ pub fn plan<E>(
     }
   }
 
-  Plan {
-    suggestions: suggest(paths, readings, bands, pair, request),
-    missing: missing_of(readings),
-  }
+  prove identical(readings, first.through(last)
+    .map(date => Reading { date, indices: lookup(date) }))
+
+  missing = missing_of(readings)
+  given = Given { paths, readings, bands, pair, request }
+  suggestions = suggest(given)
+  prove given.are_the_best(suggestions)
+
+  Plan { suggestions, missing }
 }
 
 fn missing_of(readings: [Reading]) -> List<Date> {
@@ -110,112 +124,73 @@ fn missing_of(readings: [Reading]) -> List<Date> {
   readings.filter(reading => reading.indices is none).map(reading => reading.date)
 }
 
-fn suggest(
-  paths: [RadioPath],
-  readings: [Reading],
-  bands: [Band],
+// All that the suggestions depend on, once the lookup has answered.
+data Given {
+  paths: List<RadioPath>,
+  readings: List<Reading>,
+  bands: List<Band>,
   pair: [Operator; 2],
   request: Request,
-) -> List<Suggestion> {
-  spec all_scores = margins.scores_of(paths, readings, bands.map(band => band.frequency), pair)
-  spec chosen = slots.choose(all_scores, readings.size * minutes_per_day, request)
+}
 
-  proved require scan.are_consecutive(readings)
+fn Given.scores(self) -> Scores {
+  proved require scan.are_consecutive(@readings)
+
+  claim @has_scores(result)
+
+  margins.scores_of(@paths, @readings, @bands.map(band => band.frequency), @pair)
+}
+
+fn suggest(given: Given) -> List<Suggestion> {
+  proved require scan.are_consecutive(given.readings)
 
   claim never panics except [ionosphere.to_megahertz, margins.score_of]
   claim terminates
 
-  claim result.size == chosen.size
-  claim every i, found in result {
-    found.shows(chosen[i], all_scores, readings, bands, pair, request.length)
+  claim given.are_the_best(result)
+  claim every found in result { given.can_use_all_of(found) }
+  claim given.show_all(
+    result,
+    slots.choose(given.scores(), given.readings.size * minutes_per_day, given.request),
+    given.scores(),
+  )
+
+  scores = given.scores()
+  chosen = slots.choose(scores, given.readings.size * minutes_per_day, given.request)
+  suggestions = chosen.map(slot => suggestion_of(given, scores, slot))
+
+  prove given.show_all(suggestions, chosen, scores)
+  prove every i, found in suggestions { given.can_use_all_of(found) } by {
+    shown_is_usable(given, scores, found, chosen[i])
   }
 
-  scores = margins.scores_of(paths, readings, bands.map(band => band.frequency), pair)
-  slots.choose(scores, readings.size * minutes_per_day, request)
-    .map(slot => suggestion_of(slot, scores, readings, bands, pair, request.length))
+  proof chosen_are_the_best(given, scores, suggestions, chosen)
+
+  suggestions
 }
 
-// The suggestion is this slot, with its local times, its whole stretch and all its backups.
-spec fn Suggestion.shows(
-  self,
-  slot: Slot,
-  scores: Scores,
-  readings: [Reading],
-  bands: [Band],
-  pair: [Operator; 2],
-  length: ContactMinutes,
-) -> Bool {
-  if readings.is_empty()
-      or not slot.is_in(scores, length)
-      or not margins.has_shape(scores, scores.size, bands.size, readings.size * minutes_per_day) {
-    return false
-  }
+fn suggestion_of(given: Given, scores: Scores, slot: Slot) -> Suggestion {
+  proved require given.has_scores(scores), slot.is_in(scores, given.request.length)
 
-  origin = readings[0].date.day_number() * minutes_per_day
-  row = scores[slot.path][slot.band]
-  from = @stretch.first.number() - origin
-  to = @stretch.last.number() - origin
+  claim given.shows(result, slot, scores)
 
-  @path == slot.path
-    and @band == bands[slot.band]
-    and @margin == slot.margin
-    and @first.number() == origin + slot.start
-    and @last.number() == origin + slot.start + length - 1
-    and @local_starts[0] == pair[0].local_time(@first)
-    and @local_starts[1] == pair[1].local_time(@first)
-    and 0 <= from <= slot.start
-    and slot.start + length - 1 <= to < row.size
-    and (every minute in from..=to { row[minute] != unusable })
-    and (from == 0 or row[from - 1] == unusable)
-    and (to == row.size - 1 or row[to + 1] == unusable)
-    and @backups == backups_of(slot, scores, bands, length)
-}
-
-fn backups_of(slot: Slot, scores: Scores, bands: [Band], length: ContactMinutes) -> List<Backup> {
-  proved require every rows in scores {
-    rows.size == bands.size and every row in rows { slot.start + length <= row.size }
-  }
-
-  spec others = slots.slots_from(scores, slot.start, length).filter(other => other != slot)
-
-  claim result.size == others.size
-  claim every i, backup in result {
-    others[i].is_in(scores, length)
-      and others[i].start == slot.start
-      and backup.path == others[i].path
-      and backup.band == bands[others[i].band]
-      and backup.margin == others[i].margin
-  }
-
-  slots.slots_from(scores, slot.start, length)
-    .filter(other => other != slot)
-    .map(other => Backup { path: other.path, band: bands[other.band], margin: other.margin })
-}
-
-fn suggestion_of(
-  slot: Slot,
-  scores: Scores,
-  readings: [Reading],
-  bands: [Band],
-  pair: [Operator; 2],
-  length: ContactMinutes,
-) -> Suggestion {
-  proved require scan.are_consecutive(readings), slot.is_in(scores, length)
-  proved require margins.has_shape(scores, scores.size, bands.size, readings.size * minutes_per_day)
-
-  claim result.shows(slot, scores, readings, bands, pair, length)
-
+  Given { readings, bands, pair, request, .. } = given
   first = utc_minute(readings, slot.start)
   (from, to) = slots.stretch_of(scores[slot.path][slot.band], slot.start)
+  others = slots.backups_of(slot, scores, request.length)
 
   Suggestion {
     path: slot.path,
     band: bands[slot.band],
     first,
-    last: utc_minute(readings, slot.start + length - 1),
+    last: utc_minute(readings, slot.start + request.length - 1),
     margin: slot.margin,
     local_starts: [pair[0].local_time(first), pair[1].local_time(first)],
     stretch: Opening { first: utc_minute(readings, from), last: utc_minute(readings, to) },
-    backups: backups_of(slot, scores, bands, length),
+    backups: others.map(other => Backup {
+      path: other.path,
+      band: bands[other.band],
+      margin: other.margin,
+    }),
   }
 }

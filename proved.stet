@@ -2,9 +2,14 @@
 // `search` can't make of itself, because they're about the caller's lookup too.
 
 import time { Date }
-import ./bandwindow { Band, Forecast, Indices, Operator, Plan, RadioPath, Request, SolarFlux }
+import ./bandwindow {
+  Band, Forecast, Indices, Offer, Operator, Plan, RadioPath, Request, SolarFlux,
+}
 import ./core/ionosphere
 import ./core/margins
+import ./core/openings { UtcMinute, covers }
+import ./core/operators { are_free }
+import ./core/scan { is_usable }
 
 // Any search of a table in memory. It has no `require`, so a search has to take every input.
 pub fn search_table(
@@ -24,7 +29,29 @@ pub fn search_table(
 
   claim if succeeds { look_up.calls.size == time.days_between(first, last) + 1 }
 
+  claim succeeds == (first <= last)
+  claim if succeeds {
+    result.size == bands.size and every i, forecast in result {
+      every at: UtcMinute {
+        covers(forecast.openings, at) == is_open_by_table(path, first, last, bands[i], solar, at)
+      }
+    }
+  }
+
   bandwindow.search(path, first, last, bands, date => look_up(solar, date))
+}
+
+spec fn is_open_by_table(
+  path: RadioPath,
+  first: Date,
+  last: Date,
+  band: Band,
+  solar: Map<Date, Indices>,
+  at: UtcMinute,
+) -> Bool {
+  first <= at.date <= last
+    and solar.get(at.date) is some(indices)
+    and is_usable(path, indices, at, band.frequency)
 }
 
 fn look_up(solar: Map<Date, Indices>, date: Date) -> Indices? { solar.get(date) }
@@ -66,6 +93,19 @@ pub fn plan_table(
 
   claim if succeeds { look_up.calls.size == time.days_between(first, last) + 1 }
 
+  claim succeeds == (first <= last)
+  claim if succeeds {
+    every found in result.suggestions {
+      every offer: Offer {
+        if found.offers(offer) {
+          are_free(pair, offer.at)
+            and offer.path < paths.size
+            and is_open_by_table(paths[offer.path], first, last, offer.band, solar, offer.at)
+        }
+      }
+    }
+  }
+
   bandwindow.plan(paths, first, last, bands, pair, request, date => look_up(solar, date))
 }
 
@@ -80,4 +120,33 @@ pub fn plan_any<E>(
   lookup: readonly fn(Date) -> Indices? fails E,
 ) -> Plan fails bandwindow.BackwardDates | E {
   bandwindow.plan(paths, first, last, bands, pair, request, lookup)
+}
+
+// In every minute of a suggestion, its stretch and its backups, both operators are free and a
+// search of the same dates shows that band open on that path.
+pub proof fn a_plan_only_offers_what_a_search_shows(
+  paths: [RadioPath],
+  first: Date,
+  last: Date,
+  bands: [Band],
+  pair: [Operator; 2],
+  request: Request,
+  solar: Map<Date, Indices>,
+  offer: Offer,
+) {
+  claim if plan_table(paths, first, last, bands, pair, request, solar) returns plan {
+    if any found in plan.suggestions { found.offers(offer) } {
+      are_free(pair, offer.at) and offer.path < paths.size and first <= last
+    }
+  }
+
+  claim if offer.path < paths.size {
+    if plan_table(paths, first, last, bands, pair, request, solar) returns plan {
+      if search_table(paths[offer.path], first, last, [offer.band], solar) returns forecasts {
+        every found in plan.suggestions {
+          if found.offers(offer) { covers(forecasts[0].openings, offer.at) }
+        }
+      }
+    }
+  }
 }

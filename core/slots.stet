@@ -209,7 +209,7 @@ fn worst_by_start(row: [Score], length: ContactMinutes) -> List<Score> {
 }
 
 // All the slots that start in this minute, best first.
-pub fn slots_from(scores: Scores, start: Size, length: ContactMinutes) -> List<Slot> {
+fn slots_from(scores: Scores, start: Size, length: ContactMinutes) -> List<Slot> {
   proved require every rows in scores {
     every row in rows { start + length <= row.size }
   }
@@ -253,6 +253,24 @@ pub fn slots_from(scores: Scores, start: Size, length: ContactMinutes) -> List<S
   }
 
   found.sorted_by(slot => (-slot.margin, slot.path, slot.band))
+}
+
+// All the other slots with the same minutes, best first.
+pub fn backups_of(slot: Slot, scores: Scores, length: ContactMinutes) -> List<Slot> {
+  proved require every rows in scores {
+    every row in rows { slot.start + length <= row.size }
+  }
+
+  claim every other: Slot {
+    result.has(other)
+      == (other != slot and other.start == slot.start and other.is_in(scores, length))
+  }
+
+  claim every j in 0..result.size {
+    every i in 0..j { result[i].is_better_than(result[j]) }
+  }
+
+  slots_from(scores, slot.start, length).filter(other => other != slot)
 }
 
 // The first and last minutes of the whole usable run that a slot is in.

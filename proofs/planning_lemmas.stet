@@ -1,0 +1,158 @@
+// Slots are chosen from a table of scores, by minutes since the start of the range. These lemmas
+// carry what's proved of them over to the paths, bands and calendar that a caller gave.
+
+part of bandwindow
+
+proof fn row_has_each_margin(given: Given, scores: Scores, path: Size, band: Size, at: UtcMinute) {
+  require given.has_scores(scores), path < given.paths.size, band < given.bands.size
+
+  claim given.margin_on(path, given.bands[band], at)
+    == (scores[path][band].get(given.position_of(at)) else unusable)
+
+  position = given.position_of(at)
+  prove if 0 <= position < scores[path][band].size { utc_minute(given.readings, position) == at }
+}
+
+proof fn worst_is_what_it_keeps(given: Given, scores: Scores, rival: Rival) {
+  require given.has_scores(scores), rival.path < given.paths.size, rival.band < given.bands.size
+
+  spec row = scores[rival.path][rival.band]
+  spec band = given.bands[rival.band]
+  spec start = given.position_of(rival.first)
+
+  claim given.keeps(rival.path, band, rival.first, rival.margin)
+    == (slots.worst_in(row, start, given.request.length) >= rival.margin)
+
+  prove every at: UtcMinute {
+    given.margin_on(rival.path, band, at) == (row.get(given.position_of(at)) else unusable)
+  } by {
+    row_has_each_margin(given, scores, rival.path, rival.band, at)
+  }
+
+  prove every position, score in row {
+    at = utc_minute(given.readings, position)
+    given.position_of(at) == position and given.margin_on(rival.path, band, at) == score
+  }
+
+  prove if start < 0 { given.margin_on(rival.path, band, rival.first) == -1 }
+}
+
+proof fn a_margin_is_usable(given: Given, offer: Offer) {
+  require scan.are_consecutive(given.readings),
+    given.margin_on(offer.path, offer.band, offer.at) >= 0
+
+  claim are_free(given.pair, offer.at) and offer.path < given.paths.size
+  claim is_open(given.paths[offer.path], given.readings, offer.at, offer.band.frequency)
+}
+
+proof fn shown_is_usable(given: Given, scores: Scores, found: Suggestion, slot: Slot) {
+  require given.shows(found, slot, scores)
+
+  claim given.can_use_all_of(found)
+
+  prove every at: UtcMinute {
+    if found.stretch.has(at) { given.margin_on(found.path, found.band, at) >= 0 }
+  } by {
+    row_has_each_margin(given, scores, slot.path, slot.band, at)
+  }
+
+  others = slots.backups_of(slot, scores, given.request.length)
+  prove every i, backup in found.backups {
+    given.keeps(backup.path, backup.band, found.first, backup.margin)
+  } by {
+    rival = Rival {
+      path: backup.path,
+      band: others[i].band,
+      first: found.first,
+      margin: backup.margin,
+    }
+
+    worst_is_what_it_keeps(given, scores, rival)
+  }
+
+  prove every offer: Offer {
+    if found.offers(offer) {
+      are_free(given.pair, offer.at)
+        and offer.path < given.paths.size
+        and is_open(given.paths[offer.path], given.readings, offer.at, offer.band.frequency)
+    }
+  } by {
+    a_margin_is_usable(given, offer)
+  }
+}
+
+proof fn left_is_clear(given: Given, first: UtcMinute, suggestions: [Suggestion], chosen: [Slot]) {
+  spec request = given.request
+
+  require suggestions.size == chosen.size
+  require every i, found in suggestions {
+    given.position_of(found.first) == chosen[i].start
+      and found.last.number() == found.first.number() + request.length - 1
+  }
+
+  claim is_left(first, suggestions, request)
+    == slots.is_clear(given.position_of(first), chosen, request)
+
+  last = first.number() + request.length - 1
+  prove every i, found in suggestions {
+    slots.keep_the_gap(given.position_of(first), chosen[i].start, request)
+      == (first.number() - found.last.number() > request.gap
+        or found.first.number() - last > request.gap)
+  }
+}
+
+proof fn chosen_are_the_best(
+  given: Given,
+  scores: Scores,
+  suggestions: [Suggestion],
+  chosen: [Slot],
+) {
+  spec request = given.request
+  spec length = request.length
+
+  require given.has_scores(scores), given.show_all(suggestions, chosen, scores)
+  require chosen.size <= request.wanted
+  require every i, slot in chosen { slot.is_best_left(scores, chosen[..i], request) }
+  require chosen.size == request.wanted or every other: Slot {
+    if other.is_in(scores, length) { not slots.is_clear(other.start, chosen, request) }
+  }
+
+  claim given.are_the_best(suggestions)
+
+  prove every i, found in suggestions {
+    given.position_of(found.first) == chosen[i].start
+      and found.last.number() == found.first.number() + length - 1
+      and found.path == chosen[i].path
+      and found.path < given.paths.size
+      and chosen[i].band < given.bands.size
+      and found.band == given.bands[chosen[i].band]
+      and found.margin == chosen[i].margin
+  }
+
+  prove every i, found in suggestions {
+    given.keeps(found.path, found.band, found.first, found.margin)
+      and is_left(found.first, suggestions[..i], request)
+  } by {
+    own = Rival { path: found.path, band: chosen[i].band, first: found.first, margin: found.margin }
+    worst_is_what_it_keeps(given, scores, own)
+    left_is_clear(given, found.first, suggestions[..i], chosen[..i])
+  }
+
+  prove every turn in 0..min(suggestions.size + 1, request.wanted) {
+    every rival: Rival {
+      if given.allows(rival, suggestions[..turn]) {
+        turn < suggestions.size and not rival.beats(suggestions[turn], given.bands)
+      }
+    }
+  } by {
+    prove given.margin_on(rival.path, given.bands[rival.band], rival.first) >= 0
+    worst_is_what_it_keeps(given, scores, rival)
+    left_is_clear(given, rival.first, suggestions[..turn], chosen[..turn])
+
+    start = given.position_of(rival.first)
+    margin = slots.worst_in(scores[rival.path][rival.band], start, length)
+    other = Slot { path: rival.path, band: rival.band, start, margin }
+    prove other.is_in(scores, length)
+    prove turn < chosen.size and not other.is_better_than(chosen[turn])
+  }
+}
