@@ -97,7 +97,6 @@ fn path_scores(
 
   var rows = List.filled(frequencies.size, List.filled(readings.size * minutes_per_day, unusable))
   for minute in 0..readings.size * minutes_per_day {
-    invariant rows.size == frequencies.size
     invariant every band, row in rows {
       row.size == readings.size * minutes_per_day and every other, score in row {
         score

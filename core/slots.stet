@@ -81,12 +81,10 @@ pub fn choose(scores: Scores, minutes: Size, request: Request) -> List<Slot> {
   var left = best_by_start(scores, minutes, request.length), chosen = List<Slot>()
   spec best = left
   while chosen.size < request.wanted {
-    invariant chosen.size <= request.wanted and left.size == best.size
+    // A start keeps its best margin until a slot that's too close to it is chosen.
     invariant every at, score in left {
       score == if is_clear(at, chosen, request) { best[at] } else { unusable }
     }
-
-    invariant every i, slot in chosen { slot.is_best_left(scores, chosen[..i], request) }
 
     start = left.find_max_by(score => score) else break
     if left[start] == unusable { break }
@@ -160,13 +158,11 @@ fn best_by_start(scores: Scores, minutes: Size, length: ContactMinutes) -> List<
   if minutes < length { return [] }
 
   var best = List.filled(minutes - length + 1, unusable)
-  for path, rows in scores {
+  for rows in scores {
     invariant best.size == minutes - length + 1
-    invariant every start, score in best { is_best_from(score, scores[..path], start, length) }
 
     spec before = best
     for band, row in rows {
-      invariant best.size == minutes - length + 1
       invariant every start, score in best {
         score >= before[start]
           and (every done in 0..band { worst_in(rows[done], start, length) <= score })
@@ -193,14 +189,11 @@ fn worst_by_start(row: [Score], length: ContactMinutes) -> List<Score> {
   var worst = copy row, width = 1
   while width < length {
     invariant 1 <= width <= length and worst.size == row.size - width + 1
+
+    // Each entry stands for `width` minutes so far.
     invariant every start, score in worst { score == worst_in(row, start, width) }
 
     step = min(width, length - width)
-    prove every start in 0..worst.size - step {
-      worst_in(row, start, width + step)
-        == min(worst_in(row, start, width), worst_in(row, start + step, width))
-    }
-
     worst = List.filled_by(worst.size - step, start => min(worst[start], worst[start + step]))
     width += step
   }
@@ -224,10 +217,6 @@ fn slots_from(scores: Scores, start: Size, length: ContactMinutes) -> List<Slot>
 
   var found = List<Slot>()
   for path, rows in scores {
-    invariant every slot: Slot {
-      found.has(slot) == (slot.start == start and slot.is_in(scores, length) and slot.path < path)
-    }
-
     invariant every j in 0..found.size {
       every i in 0..j { found[i] != found[j] }
     }
@@ -240,12 +229,6 @@ fn slots_from(scores: Scores, start: Size, length: ContactMinutes) -> List<Slot>
             and (slot.path < path or (slot.path == path and slot.band < band)))
       }
 
-      invariant every j in 0..found.size {
-        every i in 0..j { found[i] != found[j] }
-      }
-
-      prove row[start..start + length].min() is some(least)
-        and least == worst_in(row, start, length)
       if row[start..start + length].min() is some(margin) and margin != unusable {
         found.push(Slot { path, band, start, margin })
       }

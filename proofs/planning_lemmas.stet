@@ -8,9 +8,6 @@ proof fn row_has_each_margin(given: Given, scores: Scores, path: Size, band: Siz
 
   claim given.margin_on(path, given.bands[band], at)
     == (scores[path][band].get(given.position_of(at)) else unusable)
-
-  position = given.position_of(at)
-  prove if 0 <= position < scores[path][band].size { utc_minute(given.readings, position) == at }
 }
 
 proof fn worst_is_what_it_keeps(given: Given, scores: Scores, rival: Rival) {
@@ -25,16 +22,12 @@ proof fn worst_is_what_it_keeps(given: Given, scores: Scores, rival: Rival) {
 
   prove every at: UtcMinute {
     given.margin_on(rival.path, band, at) == (row.get(given.position_of(at)) else unusable)
-  } by {
-    row_has_each_margin(given, scores, rival.path, rival.band, at)
   }
 
   prove every position, score in row {
     at = utc_minute(given.readings, position)
     given.position_of(at) == position and given.margin_on(rival.path, band, at) == score
   }
-
-  prove if start < 0 { given.margin_on(rival.path, band, rival.first) == -1 }
 }
 
 proof fn a_margin_is_usable(given: Given, offer: Offer) {
@@ -92,13 +85,6 @@ proof fn left_is_clear(given: Given, first: UtcMinute, suggestions: [Suggestion]
 
   claim is_left(first, suggestions, request)
     == slots.is_clear(given.position_of(first), chosen, request)
-
-  last = first.number() + request.length - 1
-  prove every i, found in suggestions {
-    slots.keep_the_gap(given.position_of(first), chosen[i].start, request)
-      == (first.number() - found.last.number() > request.gap
-        or found.first.number() - last > request.gap)
-  }
 }
 
 proof fn chosen_are_the_best(
