@@ -3,10 +3,10 @@
 part of bandwindow
 
 // A band on a path, by its position, in one minute.
-pub data Offer { path: Size, band: Band, at: UtcMinute }
+internal data Offer { path: Size, band: Band, at: UtcMinute }
 
 // Whether the suggestion, its stretch or one of its backups has this.
-pub spec fn Suggestion.offers(self, offer: Offer) -> Bool {
+internal spec fn Suggestion.offers(self, offer: Offer) -> Bool {
   is_during = @first.number() <= offer.at.number() <= @last.number()
   (@path == offer.path and @band == offer.band and (is_during or @stretch.has(offer.at)))
     or (is_during
