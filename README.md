@@ -1,6 +1,6 @@
 # bandwindow
 
-A Stet package that finds when each amateur band is open over a radio path. Give it the path's two ends, a range of dates, some bands and a way to look up solar indices. It returns the UTC minutes in which each band is at or above the lowest usable frequency, and at or below the optimum.
+A Stet package that finds when each amateur band is open over a radio path. Give it the path's two ends, a range of dates, some bands and a way to look up solar indices. It returns the UTC minutes in which each band is at or above the lowest usable frequency, and at or below the optimum. It can also suggest the best times for a contact between two operators.
 
 ## Using it
 Add the package to your project, where DIR is this folder:
@@ -75,6 +75,104 @@ The flux ends at 998 because some tables write 999.9 for a day with no reading. 
 
 A search of 11 years on ten bands, over the longest kind of path, takes about 3 seconds, or 5 if the path is still gaining its last hop.
 
+## Planning a contact
+`plan` crosses two operators' free hours with each band's openings on each path, and suggests the times that are furthest from closing.
+
+```stet
+import radio/bandwindow { FreeSpan, Indices, Operator, Place, RadioPath, Request }
+import time { Date }
+
+fn main() {
+  london = Place { latitude: 51.507, longitude: -0.128 }
+  new_york = Place { latitude: 40.713, longitude: -74.006 }
+  paths = [RadioPath(london, new_york), RadioPath(london, new_york, :long)]
+  routes = ["short", "long"]
+
+  in_london = Operator {
+    offset: 0,
+    free: [
+      FreeSpan { weekday: :friday, first: 19 * 60, last: 23 * 60 - 1 },
+      FreeSpan { weekday: :saturday, first: 9 * 60, last: 18 * 60 - 1 },
+    ],
+  }
+
+  in_new_york = Operator {
+    offset: -300,
+    free: [
+      FreeSpan { weekday: :friday, first: 17 * 60, last: 22 * 60 - 1 },
+      FreeSpan { weekday: :saturday, first: 8 * 60, last: 12 * 60 - 1 },
+    ],
+  }
+
+  first = Date { year: 2027, month: 1, day: 8 }
+  last = Date { year: 2027, month: 1, day: 10 }
+  quiet = Indices { solar_flux: 150, a_index: 7 }
+  solar = Map.of_pairs([(first, quiet), (Date { ..first, day: 9 }, quiet)])
+
+  plan = bandwindow.plan(
+    paths,
+    first,
+    last,
+    bandwindow.hf_bands,
+    [in_london, in_new_york],
+    Request { length: 30, gap: 120, wanted: 2 },
+    date => solar.get(date),
+  )
+
+  for found in plan.suggestions {
+    Console.print("{found.first} UTC, {found.band.name}, {routes[found.path]} route, {found.margin}%")
+    Console.print("  {found.local_starts[0]} in London, {found.local_starts[1]} in New York")
+    Console.print("  free and open from {found.stretch}")
+    for backup in found.backups {
+      Console.print("  or {backup.band.name}, {routes[backup.path]} route, {backup.margin}%")
+    }
+  }
+
+  for date in plan.missing { Console.print("no indices for {date}") }
+}
+```
+
+That prints:
+
+```text
+2027-01-08 22:00 UTC, 60 m, short route, 73%
+  Friday 22:00 in London, Friday 17:00 in New York
+  free and open from 2027-01-08 22:00 to 2027-01-08 22:59
+  or 80 m, short route, 61%
+  or 40 m, short route, 47%
+  or 160 m, short route, 23%
+  or 30 m, short route, 3%
+2027-01-09 16:06 UTC, 20 m, short route, 43%
+  Saturday 16:06 in London, Saturday 11:06 in New York
+  free and open from 2027-01-09 13:00 to 2027-01-09 16:59
+  or 30 m, short route, 20%
+  or 17 m, short route, 11%
+no indices for 2027-01-10
+```
+
+- A **slot** is a path, a band and a run of minutes of exactly the contact's length. In each of them, both operators are free and the band is open on that path. It may run past midnight, UTC or local.
+- A band's **margin** in a minute is its distance from the nearer of the lowest and the optimum, as a percentage of its own frequency, rounded down. A slot's margin is that of its worst minute.
+- The first suggestion is the slot with the highest margin. Ties go to the earlier start, then to the path given first, and then to the band given first.
+- Each later one is the best slot that has at least the gap's number of minutes between it and each earlier suggestion, whatever their paths and bands. The plan stops at the number wanted, or when no slot is left.
+
+**Split a range where the clocks change.** An operator's offset is fixed for the whole plan, so after daylight saving starts or ends, their hours would be out. Plan the dates on each side with their own offsets. The clocks usually change partway through a UTC date, so check any suggestion on that date by hand. The gap isn't kept between two plans.
+
+| Name | What it is |
+|-|-|
+| `plan(paths, first, last, bands, pair, request, lookup)` | A `Plan` for a pair of operators. The dates, the lookup and the failures are as in a search, and the lookup is asked once for each date however many paths there are. |
+| `Operator` | An `offset` in minutes ahead of UTC, from -720 to 840, and a list of weekly `free` spans, which may be in any order, overlap or touch. With none, the operator is never free. |
+| `FreeSpan` | A `weekday`, and the `first` and `last` free minutes in local time, from 0 to 1439. If `last` is the earlier, the span runs into the next day. |
+| `Request` | The contact's `length`, from 1 to 1,440 minutes, the least `gap` between suggestions, from 0 to 10,080 minutes, and the most that are `wanted`, from 1 to 100. |
+| `Plan` | Its `suggestions` in the order chosen, and the range's `missing` dates in order. |
+| `Suggestion` | Its `path`, as a position in your list from 0, its `band`, its `first` and `last` UTC minutes and its `margin`. |
+| `suggestion.local_starts` | Each operator's `LocalTime` at its start, which is a `weekday` and a `minute`. |
+| `suggestion.stretch` | The whole run of minutes around it in which both are free and its band is open on its path, as an `Opening`. It stops at a missing day or an end of the range. |
+| `suggestion.backups` | All the other slots with the same minutes, best first. Each `Backup` has a `path`, a `band` and a `margin`. |
+
+A number outside its range is a panic here too, so check those from a user with `UtcOffset.of`, `MinuteOfDay.of`, `ContactMinutes.of`, `GapMinutes.of` and `SuggestionCount.of`, which return none.
+
+Planning a year on ten bands and both routes takes about a second, and 14 MB. Both grow in step with the number of days, paths and bands, and the memory does so for missing days too.
+
 ## The model
 The path is cut into equal hops of up to 3,500 km, each reflected 300 km above its midpoint.
 - **The maximum** is set by the weakest reflection. It rises with sunlight, an hour and a half behind the sun, and with solar flux. It falls as the A index rises, most of all near the magnetic poles.
@@ -102,21 +200,31 @@ It's a rough guide, and hasn't been compared with measurements. It leaves out po
 - The optimum is 85% of the maximum, rounded down to a kilohertz.
 - A flux under 64 is turned into no sunspots, and any other into some.
 
+Of a plan:
+- In every minute of a suggestion, its stretch and its backups, both operators are free, and a search of the same dates shows that band open on that path.
+- Each suggestion is the best slot left, by the rules above, with its true margin. There are never more than were wanted, and fewer only if no slot is left.
+- A stretch is the whole run around its suggestion. The backups are just the other slots with the same minutes, once each and best first.
+- A span covers just the local minutes that it's said to above, and a local time is UTC plus the operator's offset.
+- The missing dates are just those of the range that the lookup has nothing for, in order.
+- A plan fails exactly when its dates are backward or the lookup fails. One that succeeds has asked for each date once, in order.
+- A plan always ends. It could only panic where a search could, or if the model gave a lowest frequency of 0 or less.
+
 ### Where the proofs stop
-- They're about searches that don't panic, and take the lookup to be a plain function of the date, as reading a table in memory is. They don't cover one that reads a file, though its answers go through the same proved code.
-- They show that a search follows `limits_at`, and not that its lowest and maximum frequencies are right.
-- That a search ends, where it can panic and how often it calls the lookup are proved for a lookup that reads a Map (proved.stet). Your own lookup may hang or panic by itself.
+- They're about searches and plans that don't panic, and take the lookup to be a plain function of the date, as reading a table in memory is. They don't cover one that reads a file, though its answers go through the same proved code.
+- They show that a search and a plan follow `limits_at`, and not that its lowest and maximum frequencies are right.
+- That a search or a plan ends, where it can panic and how often it calls the lookup are proved for a lookup that reads a Map (proved.stet). So is a plan's agreement with a search. Your own lookup may hang or panic by itself.
 
 ## What's checked another way
-- **By the compiler:** a search never changes your table. A lookup that changes a variable or a port's provider, or writes a file, doesn't compile. It may still log or print. test/read_only_lookup.sh tries each of those three changes.
-- **At run time:** a place, an index or a minute that's out of range, or a band's frequency that isn't above 0, is a panic where it's made. The tests try each range at its edges.
+- **By the compiler:** a search or a plan never changes your table. A lookup that changes a variable or a port's provider, or writes a file, doesn't compile. It may still log or print. test/read_only_lookup.sh tries each of those three changes.
+- **At run time:** a place, an index, a minute, an offset or a number in a request that's out of range, or a band's frequency that isn't above 0, is a panic where it's made. The tests try each range at its edges.
 
 ## What's only tested
 - The geometry and the sun's position, against published figures.
 - That a path is refused only when its ends have no single route.
 - The lowest and maximum frequencies, with their blending and rounding, against a second calculation on generated paths, indices and minutes. It has the same formulas and constants, so it catches a slip but not a poor model.
 - That making a path 100 m longer, in the same direction, never moves a limit by more than 0.1 MHz. It's tried on generated paths, where each hop is gained, and where a reflection passes into the dark, which is where the model is steepest.
-- That the frequencies are always finite and small enough, and that making a path doesn't panic.
+- That the frequencies are always finite, above 0 and small enough, and that making a path doesn't panic.
 - That each of `hf_bands` is inside the allocation that all three ITU regions share. Your license may allow less.
-- That the example above finds those openings, and that a caller can name each failure and check each range.
-- That a lookup's failure is passed on unchanged and ends the asking, and how openings and dates in the wrong order print.
+- That a year's plan takes under ten seconds, with the shortest and longest contacts and gaps, and a span for each minute of the week.
+- That the examples above find those openings and suggestions, and that a caller can name each failure and check each range.
+- That a lookup's failure is passed on unchanged and ends the asking, and how openings, local times and dates in the wrong order print.

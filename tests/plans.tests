@@ -279,3 +279,32 @@ test "the calendar's first and last days can be planned, though a local date is 
   expect "{only.first} to {only.last}" == "{date} 00:00 to {date} 23:59"
   expect local_texts(only).join(", ") == locals
 }
+
+test "README.md's plan has the suggestions that it shows" {
+  solar = Map.of_pairs([(january(8), quiet), (january(9), quiet)])
+  found = bandwindow.plan(
+    [atlantic(), RadioPath(london, new_york, :long)],
+    january(8),
+    january(10),
+    bandwindow.hf_bands,
+    [
+      Operator { offset: 0, free: [span(:friday, 1900, 2259), span(:saturday, 900, 1759)] },
+      Operator { offset: -300, free: [span(:friday, 1700, 2159), span(:saturday, 800, 1159)] },
+    ],
+    Request { length: 30, gap: 120, wanted: 2 },
+    date => solar.get(date),
+  )
+
+  [friday, saturday] = found.suggestions else panic("two were wanted")
+  expect found.suggestions.map(each => ("{each.first}", each.band.name, each.path, each.margin))
+    == [("2027-01-08 22:00", "60 m", 0, 73), ("2027-01-09 16:06", "20 m", 0, 43)]
+  expect found.suggestions.map(local_texts)
+    == [["Friday 22:00", "Friday 17:00"], ["Saturday 16:06", "Saturday 11:06"]]
+  expect found.suggestions.map(each => "{each.stretch}")
+    == ["2027-01-08 22:00 to 2027-01-08 22:59", "2027-01-09 13:00 to 2027-01-09 16:59"]
+  expect friday.backups.map(backup => (backup.band.name, backup.path, backup.margin))
+    == [("80 m", 0, 61), ("40 m", 0, 47), ("160 m", 0, 23), ("30 m", 0, 3)]
+  expect saturday.backups.map(backup => (backup.band.name, backup.path, backup.margin))
+    == [("30 m", 0, 20), ("17 m", 0, 11)]
+  expect found.missing == [january(10)]
+}
