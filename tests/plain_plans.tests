@@ -1,7 +1,6 @@
 // Compares `plan` with a slow version that follows the rules word for word. It asks `search` which
 // minutes are open, and uses none of the planning code.
 
-import arrays
 import bandwindow {
   Backup, Band, ContactMinutes, FreeSpan, GapMinutes, Indices, LocalTime, Margin, Megahertz,
   Opening, Operator, Place, Plan, RadioPath, Request, Route, Suggestion, UtcMinute, UtcOffset,
@@ -100,7 +99,10 @@ fn plain_plan(case: Case) -> Plan {
     first: minutes[slot.start],
     last: minutes[slot.start + length - 1],
     margin: slot.margin,
-    local_starts: arrays.map(case.pair, operator => local_time(operator, minutes[slot.start])),
+    local_starts: [
+      local_time(case.pair[0], minutes[slot.start]),
+      local_time(case.pair[1], minutes[slot.start]),
+    ],
     stretch: Opening { first: minutes[slot.from], last: minutes[slot.to] },
     backups: slots
       .filter(other => other.start == slot.start and other != slot)
