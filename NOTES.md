@@ -1,7 +1,7 @@
 # Notes
 
 ## Open questions about the spec
-None.
+- What should a local day show when only some of its minutes are known? A UTC day is either missing or wholly known, but with any offset other than 0, a local day at an end of the range or beside a missing day is neither. Calling it missing would hide its openings (rule 13), and a plain list would show its unknown minutes as closed (rule 5). So for now it's a third kind of day, `:partial`, with its openings, the minutes that aren't known, and why.
 
 ## Rules that must always hold
 1. A band is shown open in a minute only if its frequency is at or above that minute's lowest frequency, and at or below its optimum.
@@ -15,6 +15,8 @@ None.
 9. No forecast is ever made from a flux of 999 or more.
 10. In every minute of a suggestion, its stretch and its backups, both operators are free and a search shows that band open on that path.
 11. Each suggestion is the best slot left, and there are fewer than I wanted only if none is left.
+12. An opening's local times are its UTC times plus the offset.
+13. Each opening is listed under every local day that it reaches, and under no other.
 
 ## Other rules
 - An opening that runs past midnight is listed whole under each of its days, so no open day looks closed. Each band also has one list for the whole range, which has each opening once.
@@ -31,3 +33,6 @@ None.
 - A plan's dates are UTC dates. A slot lies wholly on days of the range that have indices, and a stretch is cut off where an opening is. A free span counts wherever it falls in the range, even if its local date is outside it.
 - A free span whose first and last minutes are the same is one minute long. One whose last is just before its first is 24 hours long.
 - A band that's exactly at the lowest or the optimum is open, with a margin of 0, and can be suggested.
+- A local day is missing if none of its minutes is known, even if some of them are outside the range. It's only closed if all of them are known.
+- A local opening keeps its UTC opening, so the caller can still ask whether it was cut off. It's only ever cut off at midnight UTC.
+- Listing by local days fails if any minute of the range has a local date beyond the calendar, even on a missing day.
