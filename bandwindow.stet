@@ -11,6 +11,8 @@ import time { Date }
 import ./core/days
 import ./core/globe
 import ./core/ionosphere
+import ./core/local_days
+import ./core/local_times
 import ./core/margins { Scores, margin_at, unusable, utc_minute }
 import ./core/openings { are_sorted_and_apart, covers, minutes_per_day }
 import ./core/operators { are_free }
@@ -38,6 +40,15 @@ pub type Opening = openings.Opening
 
 pub type Day = days.Day
 pub type Outlook = days.Outlook
+
+pub type LocalMinute = local_times.LocalMinute
+pub type LocalOpening = local_times.LocalOpening
+pub type BeyondCalendar = local_times.BeyondCalendar
+
+pub type LocalDay = local_days.LocalDay
+pub type LocalOutlook = local_days.LocalOutlook
+pub type Unknown = local_days.Unknown
+pub type UnknownReason = local_days.UnknownReason
 
 // A band is judged by one frequency, so give the one that you'd call on.
 pub data Band { name: Text, frequency: Megahertz } where frequency > 0
@@ -118,6 +129,12 @@ fn Forecast.is_known(self, neighbor: Date?) -> Bool {
   date = neighbor else return false
   first = @days.first() else return false
   @days.get(time.days_between(first.date, date))?.outlook is some(:openings(_))
+}
+
+// The forecast by the days of a clock that's `offset` minutes ahead of UTC. It has each local date
+// on which any minute of the range falls, in order, and fails if one is beyond the calendar.
+pub fn Forecast.local_days(self, offset: UtcOffset) -> List<LocalDay> fails BeyondCalendar {
+  local_days.list(@days, @openings, offset)
 }
 
 // The last date is before the first. An empty answer would look as if no band ever opened.
