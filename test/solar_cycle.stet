@@ -1,7 +1,8 @@
 // Searches a whole solar cycle on every HF band, over paths with the most hops that one can have,
-// and checks the answer through the package's public names.
+// and checks the answer through the package's public names. It's then listed by local days, which
+// has to take under a second.
 
-import bandwindow { Forecast, Indices, Place, RadioPath, UtcMinute }
+import bandwindow { Forecast, Indices, Place, RadioPath, UtcMinute, UtcOffset }
 import time { Date }
 
 const london = Place { latitude: 51.507, longitude: -0.128 }
@@ -31,6 +32,25 @@ fn is_right(path: RadioPath, forecast: Forecast) -> Bool {
   })
 }
 
+fn are_local_days_right(forecasts: [Forecast], offset: UtcOffset) -> Bool {
+  started = Clock.monotonic()
+  listings = forecasts.map(forecast => forecast.local_days(offset))
+  took = Clock.monotonic() - started
+  Console.print("listed with an offset of {offset} in {took}")
+
+  for i, days in listings {
+    // Each opening is counted once, on the day that it starts.
+    starting = days.flat_map(day => match day.outlook {
+      :missing => []
+      :openings(found) | :partial(found, _) => found.filter(each => each.first.date == day.date)
+    })
+
+    if days.size != 4019 or starting.map(each => each.utc) != forecasts[i].openings { return false }
+  }
+
+  took < 1s
+}
+
 fn is_cycle_right(path: RadioPath) -> Bool {
   first = Date { year: 2020, month: 1, day: 1 }
   last = Date { year: 2030, month: 12, day: 31 }
@@ -39,7 +59,11 @@ fn is_cycle_right(path: RadioPath) -> Bool {
   openings = forecasts.sum(forecast => forecast.openings.size)
   Console.print("{path.hops()} hops, {forecasts[0].days.size} days, {openings} openings")
   is_whole = path.hops() == 12 and forecasts.all(forecast => forecast.days.size == 4018)
-  is_whole and openings > 0 and forecasts.all(forecast => is_right(path, forecast))
+  is_whole
+    and openings > 0
+    and forecasts.all(forecast => is_right(path, forecast))
+    and are_local_days_right(forecasts, -720)
+    and are_local_days_right(forecasts, 840)
 }
 
 fn main() -> u8 {
