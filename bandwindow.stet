@@ -11,8 +11,8 @@ import time { Date }
 import ./core/days
 import ./core/globe
 import ./core/ionosphere
-import ./core/local_days
-import ./core/local_times
+import ./core/local_days { are_share_of, have_the_dates_of }
+import ./core/local_times { has_local_date }
 import ./core/margins { Scores, margin_at, unusable, utc_minute }
 import ./core/openings { are_sorted_and_apart, covers, minutes_per_day }
 import ./core/operators { are_free }
@@ -99,11 +99,7 @@ pub type Forecast {
   }
 
 // Whether the minute with this number is on one of the forecast's days, and that isn't missing.
-spec fn Forecast.knows_minute(self, number: Int) -> Bool {
-  any day in @days {
-    day.outlook is not :missing and day.date.day_number() == number.floor_div(24 * 60)
-  }
-}
+spec fn Forecast.knows_minute(self, number: Int) -> Bool { days.is_known(@days, number) }
 
 // Whether the opening starts at 00:00 only because nothing is known about the day before, which is
 // missing or outside the range. The band may really have opened earlier.
@@ -134,6 +130,25 @@ fn Forecast.is_known(self, neighbor: Date?) -> Bool {
 // The forecast by the days of a clock that's `offset` minutes ahead of UTC. It has each local date
 // on which any minute of the range falls, in order, and fails if one is beyond the calendar.
 pub fn Forecast.local_days(self, offset: UtcOffset) -> List<LocalDay> fails BeyondCalendar {
+  claim never panics
+  claim terminates
+
+  claim succeeds == every at: UtcMinute {
+    if days.is_searched(@days, at.number()) { has_local_date(at.number(), offset) }
+  }
+
+  claim if succeeds { have_the_dates_of(result, @days, offset) }
+
+  // Each opening is under just the days that it reaches, at its UTC times plus the offset.
+  claim if succeeds {
+    every day in result { are_share_of(day.listed(), @openings, day.date, offset) }
+  }
+
+  // A minute is shown as open or closed exactly if it's in the range and its UTC day isn't missing.
+  claim if succeeds {
+    every day in result { day.shows_what_is_known(@days, offset) }
+  }
+
   local_days.list(@days, @openings, offset)
 }
 

@@ -11,6 +11,18 @@ pub type Outlook = missing | openings(List<Opening>)
 
 pub data Day { date: Date, outlook: Outlook }
 
+// Whether the minute with this number is on one of the days.
+pub spec fn is_searched(days: [Day], number: Int) -> Bool {
+  any day in days { day.date.day_number() == number.floor_div(24 * 60) }
+}
+
+// The same, on one that isn't missing.
+pub spec fn is_known(days: [Day], number: Int) -> Bool {
+  any day in days {
+    day.outlook is not :missing and day.date.day_number() == number.floor_div(24 * 60)
+  }
+}
+
 // Whether any of the opening's minutes is on this date.
 pub spec fn reaches(opening: Opening, date: Date) -> Bool {
   opening.first.date.day_number() <= date.day_number() <= opening.last.date.day_number()

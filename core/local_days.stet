@@ -1,9 +1,11 @@
 // Lists a band's openings by the days of a local clock.
 
 import time { Date }
-import ./days { Day }
-import ./local_times { LocalOpening, local_minute, local_opening }
-import ./openings { MinuteOfDay, Opening, UtcMinute, minutes_per_day }
+import ./days { Day, is_known, is_searched }
+import ./local_times {
+  LocalMinute, LocalOpening, has_local_date, local_day_number, local_minute, local_opening,
+}
+import ./openings { MinuteOfDay, Opening, UtcMinute, are_sorted_and_apart, minutes_per_day }
 import ./operators { UtcOffset }
 
 // A local day is `missing` if none of its minutes is known. If all are, it has the openings that
@@ -22,24 +24,164 @@ pub type UnknownReason = missing | not_searched
 
 pub data LocalDay { date: Date, outlook: LocalOutlook }
 
+pub spec fn LocalDay.listed(self) -> [LocalOpening] {
+  match @outlook {
+    :missing => []
+    :openings(found) | :partial(found, _) => found
+  }
+}
+
+// Whether the day shows this minute as either open or closed.
+pub spec fn LocalDay.knows(self, minute: MinuteOfDay) -> Bool {
+  match @outlook {
+    :missing => false
+    :openings(_) => true
+    :partial(_, unknown) => not (unknown.first <= minute <= unknown.last)
+  }
+}
+
+// The number of the UTC minute at which the day's clock shows this one.
+pub spec fn LocalDay.utc_number(self, minute: MinuteOfDay, offset: UtcOffset) -> Int {
+  LocalMinute { date: @date, minute }.number() - offset
+}
+
+// Whether any of the opening's minutes is on this local date.
+pub spec fn reaches(opening: Opening, date: Date, offset: UtcOffset) -> Bool {
+  local_day_number(opening.first.number(), offset)
+    <= date.day_number()
+    <= local_day_number(opening.last.number(), offset)
+}
+
+// These are just those of all the openings that reach the date, in order and in local time.
+pub spec fn are_share_of(
+  listed: [LocalOpening],
+  all: [Opening],
+  date: Date,
+  offset: UtcOffset,
+) -> Bool {
+  (every local in listed {
+    local.is_at(offset) and all.has(local.utc) and reaches(local.utc, date, offset)
+  })
+    and (every opening in all {
+      if reaches(opening, date, offset) {
+        any local in listed { local.utc == opening }
+      }
+    })
+    and every j in 0..listed.size {
+      every i in 0..j { listed[i].last.number() + 1 < listed[j].first.number() }
+    }
+}
+
+// The day shows just the known minutes as known. A partial one has some of each kind, and gives the
+// true reason.
+pub spec fn LocalDay.shows_what_is_known(self, days: [Day], offset: UtcOffset) -> Bool {
+  (every minute: MinuteOfDay {
+    @knows(minute) == is_known(days, @utc_number(minute, offset))
+  })
+    and if @outlook is :partial(_, unknown) {
+      @knows(0) != @knows(24 * 60 - 1) and every minute: MinuteOfDay {
+        if not @knows(minute) {
+          (unknown.reason is :missing) == is_searched(days, @utc_number(minute, offset))
+        }
+      }
+    }
+}
+
+// The local dates are just those on which a minute of the UTC days falls, once each and in order.
+pub spec fn have_the_dates_of(listed: [LocalDay], days: [Day], offset: UtcOffset) -> Bool {
+  (every at: UtcMinute {
+    if is_searched(days, at.number()) {
+      any day in listed {
+        day.date.day_number() == local_day_number(at.number(), offset)
+      }
+    }
+  })
+    and every i, day in listed {
+      day.date.day_number() == listed[0].date.day_number() + i
+        and (is_searched(days, day.utc_number(0, offset))
+          or is_searched(days, day.utc_number(24 * 60 - 1, offset)))
+    }
+}
+
+spec fn are_consecutive(days: [Day]) -> Bool {
+  every i, day in days { day.date.day_number() == days[0].date.day_number() + i }
+}
+
+spec fn are_on_known_days(all: [Opening], days: [Day]) -> Bool {
+  every opening in all {
+    is_known(days, opening.first.number())
+      and is_known(days, opening.last.number())
+      and every day in days {
+        if day.outlook is :missing { not (opening.first.date <= day.date <= opening.last.date) }
+      }
+  }
+}
+
+spec fn have_local_dates(all: [Opening], offset: UtcOffset) -> Bool {
+  every opening in all {
+    has_local_date(opening.first.number(), offset) and has_local_date(opening.last.number(), offset)
+  }
+}
+
 // Takes a forecast's days and all of its openings.
 pub fn list(days: [Day], all: [Opening], offset: UtcOffset) -> List<LocalDay> {
+  proved require are_consecutive(days), are_sorted_and_apart(all)
+  proved require are_on_known_days(all, days)
+
+  claim succeeds == every at: UtcMinute {
+    if is_searched(days, at.number()) { has_local_date(at.number(), offset) }
+  }
+
+  claim if succeeds { have_the_dates_of(result, days, offset) }
+  claim if succeeds {
+    every day in result { are_share_of(day.listed(), all, day.date, offset) }
+  }
+
+  claim if succeeds {
+    every day in result { day.shows_what_is_known(days, offset) }
+  }
+
   if days.is_empty() { return [] }
 
-  first = local_minute(UtcMinute { date: days[0].date, minute: 0 }, offset)
-  last =
-    local_minute(UtcMinute { date: days[days.size - 1].date, minute: minutes_per_day - 1 }, offset)
-  first.date.through(last.date).map(date => day_of(date, days, all, offset))
+  start = UtcMinute { date: days[0].date, minute: 0 }
+  end = UtcMinute { date: days[days.size - 1].date, minute: minutes_per_day - 1 }
+  prove is_searched(days, start.number()) and is_searched(days, end.number())
+
+  dates = local_minute(start, offset).date.through(local_minute(end, offset).date)
+  prove have_local_dates(all, offset)
+
+  listed = dates.map(date => day_of(date, days, all, offset))
+  prove every at: UtcMinute {
+    if is_searched(days, at.number()) {
+      number = local_day_number(at.number(), offset)
+      listed[number - dates[0].day_number()].date.day_number() == number
+    }
+  }
+
+  listed
 }
 
 fn day_of(date: Date, days: [Day], all: [Opening], offset: UtcOffset) -> LocalDay {
-  // These are numbers and not UtcMinutes, since one may be beyond the calendar.
-  start = date.day_number() * minutes_per_day - offset
-  end = start + minutes_per_day - 1
+  proved require not days.is_empty(), are_consecutive(days), are_sorted_and_apart(all)
+  proved require are_on_known_days(all, days)
 
-  from = all.partition_point(opening => opening.last.number() < start)
-  to = all.partition_point(opening => opening.first.number() <= end)
-  listed = all[from..to].map(opening => local_opening(opening, offset))
+  claim if have_local_dates(all, offset) { succeeds }
+  claim if succeeds {
+    result.date == date and result.shows_what_is_known(days, offset)
+  }
+
+  claim if succeeds { are_share_of(result.listed(), all, date, offset) }
+
+  (start, end) = utc_span(date, offset)
+  listed = openings_on(date, all, offset)
+
+  // So a missing day hides no opening.
+  prove every opening in all {
+    if reaches(opening, date, offset) { is_known(days, start) or is_known(days, end) }
+  } by {
+    has_only_known_minutes(all, days, opening, start)
+    has_only_known_minutes(all, days, opening, end)
+  }
 
   utc_midnight = offset.floor_mod(minutes_per_day)
   outlook: LocalOutlook = match (why_unknown(days, start), why_unknown(days, end)) {
@@ -53,9 +195,49 @@ fn day_of(date: Date, days: [Day], all: [Opening], offset: UtcOffset) -> LocalDa
   LocalDay { date, outlook }
 }
 
+fn openings_on(date: Date, all: [Opening], offset: UtcOffset) -> List<LocalOpening> {
+  proved require are_sorted_and_apart(all)
+
+  claim if have_local_dates(all, offset) { succeeds }
+  claim if succeeds { are_share_of(result, all, date, offset) }
+
+  (start, end) = utc_span(date, offset)
+  from = all.partition_point(opening => opening.last.number() < start)
+  to = all.partition_point(opening => opening.first.number() <= end)
+  listed = all[from..to].map(opening => local_opening(opening, offset))
+
+  prove every i, opening in all {
+    if reaches(opening, date, offset) { from <= i < to and listed[i - from].utc == opening }
+  }
+
+  listed
+}
+
+// The numbers of a local date's first and last UTC minutes. Either may be beyond the calendar.
+fn utc_span(date: Date, offset: UtcOffset) -> (Int, Int) {
+  start = date.day_number() * minutes_per_day - offset
+  (start, start + minutes_per_day - 1)
+}
+
 // Returns none if the UTC minute with this number is known.
 fn why_unknown(days: [Day], number: Int) -> UnknownReason? {
+  proved require not days.is_empty(), are_consecutive(days)
+
+  claim (result is none) == is_known(days, number)
+  claim (result is some(:not_searched)) == not is_searched(days, number)
+
   position = number.floor_div(minutes_per_day) - days[0].date.day_number()
   day = days.get(position) else return :not_searched
   if day.outlook is :missing { :missing } else { none }
+}
+
+proof fn has_only_known_minutes(all: [Opening], days: [Day], opening: Opening, number: Int) {
+  require are_consecutive(days), are_on_known_days(all, days), all.has(opening)
+
+  claim if opening.first.number() <= number <= opening.last.number() { is_known(days, number) }
+
+  if opening.first.number() <= number <= opening.last.number() {
+    position = number.floor_div(24 * 60) - days[0].date.day_number()
+    prove days[position].outlook is not :missing
+  }
 }
