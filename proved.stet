@@ -3,9 +3,12 @@
 
 import time { Date }
 import ./bandwindow {
-  Band, Forecast, Indices, Offer, Operator, Plan, RadioPath, Request, SolarFlux,
+  Band, Forecast, Indices, Offer, Operator, Plan, RadioPath, Request, SolarFlux, UtcOffset,
 }
+import ./core/days { is_known }
 import ./core/ionosphere
+import ./core/local_days
+import ./core/local_times { LocalMinute }
 import ./core/margins
 import ./core/openings { UtcMinute, covers }
 import ./core/operators { are_free }
@@ -34,6 +37,14 @@ pub fn search_table(
     result.size == bands.size and every i, forecast in result {
       every at: UtcMinute {
         covers(forecast.openings, at) == is_open_by_table(path, first, last, bands[i], solar, at)
+      }
+    }
+  }
+
+  claim if succeeds {
+    every forecast in result {
+      every at: UtcMinute {
+        is_known(forecast.days, at.number()) == (first <= at.date <= last and solar.has(at.date))
       }
     }
   }
@@ -145,6 +156,52 @@ pub proof fn a_plan_only_offers_what_a_search_shows(
       if search_table(paths[offer.path], first, last, [offer.band], solar) returns forecasts {
         every found in plan.suggestions {
           if found.offers(offer) { covers(forecasts[0].openings, offer.at) }
+        }
+      }
+    }
+  }
+}
+
+// Nobody reading a local day takes a minute for closed when it has no indices or wasn't searched,
+// misses an open minute, or is sent to one that isn't open.
+pub proof fn a_local_day_shows_each_minute_truly(
+  path: RadioPath,
+  first: Date,
+  last: Date,
+  band: Band,
+  solar: Map<Date, Indices>,
+  offset: UtcOffset,
+  local: LocalMinute,
+  at: UtcMinute,
+) {
+  require local.number() == at.number() + offset
+
+  claim if search_table(path, first, last, [band], solar) returns forecasts {
+    if forecasts[0].local_days(offset) returns listed {
+      every day in listed {
+        if day.date == local.date {
+          day.knows(local.minute) == (first <= at.date <= last and solar.has(at.date))
+            and day.shows_open(local) == is_open_by_table(path, first, last, band, solar, at)
+        }
+      }
+    }
+  } by {
+    if search_table(path, first, last, [band], solar) returns forecasts {
+      if forecasts[0].local_days(offset) returns listed {
+        prove every day in listed {
+          if day.date == local.date {
+            day.knows(local.minute) == is_known(forecasts[0].days, at.number())
+              and day.shows_open(local) == covers(forecasts[0].openings, at)
+          }
+        } by {
+          local_days.agrees_with_utc(
+            day,
+            forecasts[0].days,
+            forecasts[0].openings,
+            offset,
+            local,
+            at,
+          )
         }
       }
     }

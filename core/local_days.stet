@@ -5,7 +5,7 @@ import ./days { Day, is_known, is_searched }
 import ./local_times {
   LocalMinute, LocalOpening, has_local_date, local_day_number, local_minute, local_opening,
 }
-import ./openings { MinuteOfDay, Opening, UtcMinute, are_sorted_and_apart, minutes_per_day }
+import ./openings { MinuteOfDay, Opening, UtcMinute, are_sorted_and_apart, covers, minutes_per_day }
 import ./operators { UtcOffset }
 
 // A local day is `missing` if none of its minutes is known. If all are, it has the openings that
@@ -37,6 +37,12 @@ pub spec fn LocalDay.knows(self, minute: MinuteOfDay) -> Bool {
     :missing => false
     :openings(_) => true
     :partial(_, unknown) => not (unknown.first <= minute <= unknown.last)
+  }
+}
+
+pub spec fn LocalDay.shows_open(self, local: LocalMinute) -> Bool {
+  any opening in @listed() {
+    opening.first.number() <= local.number() <= opening.last.number()
   }
 }
 
@@ -240,4 +246,20 @@ proof fn has_only_known_minutes(all: [Opening], days: [Day], opening: Opening, n
     position = number.floor_div(24 * 60) - days[0].date.day_number()
     prove days[position].outlook is not :missing
   }
+}
+
+// A minute of a local day is known, and is open, exactly if the same minute of UTC is.
+pub proof fn agrees_with_utc(
+  day: LocalDay,
+  days: [Day],
+  all: [Opening],
+  offset: UtcOffset,
+  local: LocalMinute,
+  at: UtcMinute,
+) {
+  require day.shows_what_is_known(days, offset), are_share_of(day.listed(), all, day.date, offset)
+  require local.number() == at.number() + offset
+
+  claim if day.date == local.date { day.knows(local.minute) == is_known(days, at.number()) }
+  claim if day.date == local.date { day.shows_open(local) == covers(all, at) }
 }
