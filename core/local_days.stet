@@ -154,9 +154,9 @@ pub fn list(days: [Day], all: [Opening], offset: UtcOffset) -> List<LocalDay> {
   prove is_searched(days, start.number()) and is_searched(days, end.number())
 
   dates = local_minute(start, offset).date.through(local_minute(end, offset).date)
-  prove have_local_dates(all, offset)
-
   listed = dates.map(date => day_of(date, days, all, offset))
+
+  // A minute's local day is found by counting days.
   prove every at: UtcMinute {
     if is_searched(days, at.number()) {
       number = local_day_number(at.number(), offset)
@@ -186,7 +186,6 @@ fn day_of(date: Date, days: [Day], all: [Opening], offset: UtcOffset) -> LocalDa
     if reaches(opening, date, offset) { is_known(days, start) or is_known(days, end) }
   } by {
     has_only_known_minutes(all, days, opening, start)
-    has_only_known_minutes(all, days, opening, end)
   }
 
   utc_midnight = offset.floor_mod(minutes_per_day)
