@@ -1,6 +1,6 @@
 # bandwindow
 
-A Stet package that finds when each amateur band is open over a radio path. Give it the path's two ends, a range of dates, some bands and a way to look up solar indices. It returns the UTC minutes in which each band is at or above the lowest usable frequency, and at or below the optimum. It can also suggest the best times for a contact between two operators.
+A Stet package that finds when each amateur band is open over a radio path. Give it the path's two ends, a range of dates, some bands and a way to look up solar indices. It returns the UTC minutes in which each band is at or above the lowest usable frequency, and at or below the optimum. It can also list them by your own local days, and suggest the best times for a contact between two operators.
 
 ## Using it
 Add the package to your project, where DIR is this folder:
@@ -74,6 +74,74 @@ A number outside its type's range is a panic, so check those from a user or a fi
 The flux ends at 998 because some tables write 999.9 for a day with no reading. `SolarFlux.of` returns none for that, whether you round it up or down. Have your lookup return none too, and the day is shown as missing.
 
 A search of 11 years on ten bands, over the longest kind of path, takes about 3 seconds, or 5 if the path is still gaining its last hop.
+
+## Listing by local days
+`local_days` lists a forecast on a clock that's a fixed number of minutes ahead of UTC. There's no new search, and the lookup isn't asked again.
+
+```stet
+import radio/bandwindow { Band, Forecast, Indices, LocalOpening, Place, RadioPath }
+import time { Date }
+
+fn main() {
+  london = Place { latitude: 51.507, longitude: -0.128 }
+  new_york = Place { latitude: 40.713, longitude: -74.006 }
+  path = RadioPath(london, new_york)
+
+  first = Date { year: 2027, month: 1, day: 9 }
+  last = Date { year: 2027, month: 1, day: 10 }
+  quiet = Indices { solar_flux: 150, a_index: 7 }
+  bands = [Band { name: "80 m", frequency: 3.6 }]
+  forecast = bandwindow.search(path, first, last, bands, _ => quiet)[0]
+
+  for day in forecast.local_days(-300) {
+    Console.print("{day.date} in New York")
+    match day.outlook {
+      :missing => Console.print("  no indices")
+      :openings(openings) => print_openings(forecast, openings)
+      :partial(openings, unknown) => {
+        print_openings(forecast, openings)
+        Console.print("  not known from minute {unknown.first} to {unknown.last}")
+      }
+    }
+  }
+}
+
+fn print_openings(forecast: Forecast, openings: [LocalOpening]) {
+  for opening in openings {
+    is_cut_off = forecast.may_start_earlier(opening.utc) or forecast.may_end_later(opening.utc)
+    note = if is_cut_off { ", or longer" } else { "" }
+    Console.print("  {opening}{note}")
+  }
+}
+```
+
+That prints:
+
+```text
+2027-01-08 in New York
+  2027-01-08 19:00 to 2027-01-09 05:06, or longer
+  not known from minute 0 to 1139
+2027-01-09 in New York
+  2027-01-08 19:00 to 2027-01-09 05:06, or longer
+  2027-01-09 15:01 to 2027-01-10 05:05
+2027-01-10 in New York
+  2027-01-09 15:01 to 2027-01-10 05:05
+  2027-01-10 15:02 to 2027-01-10 18:59, or longer
+  not known from minute 1140 to 1439
+```
+
+Unless the offset is 0, a local day lies across two UTC days. **To see all of one, search both.** The offset is fixed for the whole list, so where the clocks change, list the forecast once with each offset.
+
+| Name | What it is |
+|-|-|
+| `forecast.local_days(offset)` | A `LocalDay` for each local date on which any minute of the range falls, in order. The offset is from -720 to 840, and `UtcOffset.of` checks one from a user. It fails with `BeyondCalendar` if a date would be before the year 0 or after 9999. |
+| `LocalDay` | A `date`, and an `outlook` that's one of the next three. |
+| `:openings(openings)` | All of the day is known, and these openings reach into it, whole and in order. A closed day has an empty list. |
+| `:partial(openings, unknown)` | The same for a day of which only part is known. `Unknown` has the `first` and `last` local minutes of the rest, and a `reason`, which is `:missing` or `:not_searched`. |
+| `:missing` | None of the day is known. |
+| `LocalOpening` | Its `first` and `last` open minutes, each a `LocalMinute` with a local `date` and a `minute` from 0 to 1439. `utc` is the forecast's own `Opening`, for `minutes()`, `may_start_earlier` and `may_end_later`. |
+
+Listing 11 years of ten bands takes about a hundredth of a second.
 
 ## Planning a contact
 `plan` crosses two operators' free hours with each band's openings on each path, and suggests the times that are furthest from closing.
@@ -200,6 +268,13 @@ It's a rough guide, and hasn't been compared with measurements. It leaves out po
 - The optimum is 85% of the maximum, rounded down to a kilohertz.
 - A flux under 64 is turned into no sunspots, and any other into some.
 
+Of local days:
+- The dates are just those on which a minute of the range falls, once each and in order.
+- An opening's local times are its UTC times plus the offset.
+- Each opening is listed under every local day that it reaches, once and in order, and under no other.
+- A minute is shown as open or closed exactly when its UTC date is in the range and has indices, and as open exactly when the search found it so. A day is partial exactly when only some of its minutes are known, and its reason is the true one.
+- Listing fails exactly when a minute of the range has a local date beyond the calendar. It always ends, and never panics.
+
 Of a plan:
 - In every minute of a suggestion, its stretch and its backups, both operators are free, and a search of the same dates shows that band open on that path.
 - Each suggestion is the best slot left, by the rules above, with its true margin. There are never more than were wanted, and fewer only if no slot is left.
@@ -226,5 +301,6 @@ Of a plan:
 - That the frequencies are always finite, above 0 and small enough, and that making a path doesn't panic.
 - That each of `hf_bands` is inside the allocation that all three ITU regions share. Your license may allow less.
 - That a year's plan takes under ten seconds, with the shortest and longest contacts and gaps, and a span for each minute of the week.
+- That listing 11 years of ten bands by local days takes under a second.
 - That the examples above find those openings and suggestions, and that a caller can name each failure and check each range.
-- That a lookup's failure is passed on unchanged and ends the asking, and how openings, local times and dates in the wrong order print.
+- That a lookup's failure is passed on unchanged and ends the asking, and how openings, local times, dates in the wrong order and a minute beyond the calendar print.

@@ -156,3 +156,22 @@ test "a band that never closes has its one opening under every local day" {
   expect partial(days[4])
     == (always_open, Unknown { first: 330, last: 1439, reason: :not_searched })
 }
+
+test "README.md's example finds the days that it shows" {
+  forecast = forecast_at(3.6, first: january(9))
+  days = forecast.local_days(-300)
+  expect dates(days) == january(8).through(january(10))
+  expect partial(days[0])
+    == (
+      ["2027-01-08 19:00 to 2027-01-09 05:06"],
+      Unknown { first: 0, last: 1139, reason: :not_searched },
+    )
+  expect texts(whole(days[1]))
+    == ["2027-01-08 19:00 to 2027-01-09 05:06", "2027-01-09 15:01 to 2027-01-10 05:05"]
+  expect whole(days[1]).map(opening => forecast.may_start_earlier(opening.utc)) == [true, false]
+  expect partial(days[2])
+    == (
+      ["2027-01-09 15:01 to 2027-01-10 05:05", "2027-01-10 15:02 to 2027-01-10 18:59"],
+      Unknown { first: 1140, last: 1439, reason: :not_searched },
+    )
+}
