@@ -255,39 +255,46 @@ A path gains each hop gradually, over the 500 km after each multiple of 3,500 km
 It's a rough guide, and hasn't been compared with measurements. It leaves out power, antennas, noise, sporadic E, the winter and equatorial anomalies, and everything that opens VHF.
 
 ## What's proved
-- A minute is in one of a band's openings exactly when its date is in the range, the lookup has indices for that date, and the band is at or above the lowest frequency and at or below the optimum that `limits_at` gives for them.
+The proofs show that searches, local days and plans follow the limits that `limits_at` gives. They don't show that its lowest and maximum frequencies are right, or that a band will really be open.
+
+Of a search:
+- A band is shown open in just the minutes when it's at or above the lowest frequency and at or below the optimum, by that date's own indices. It's never shown open outside the range, or on a date with no indices.
 - Openings are in order, and no two overlap or touch, even across midnight. So an opening is never split.
 - Every band and date is reported, in order. A day is missing exactly when the lookup has nothing for it, and any other day lists just the openings that reach into it. No opening reaches into a missing day.
-- For an opening of that forecast, `may_start_earlier` says yes exactly when the minute before it is outside the range or on a missing day. So does `may_end_later`, of the minute after.
-- An opening's `has` and `minutes` agree with the calendar.
+- For a forecast's own openings, `may_start_earlier` says yes exactly when the minute before is outside the range or on a missing day. `may_end_later` does the same for the minute after.
+- An opening's `has` says whether a minute is in it, and `minutes` counts them, with both ends included.
 - A search fails exactly when its dates are backward or the lookup fails. One that succeeds has asked for each date once, in order.
-- A search always ends, for any dates and bands. It could only panic if the model gave a frequency that's not a finite number, or is too large to hold.
-- A path reports enough hops for none to be longer than 3,500 km, and a caller can't change its length.
-- A path counts as still gaining a hop exactly when it has two or more, and is less than 500 km too long for one fewer. Its n and d/500 are then those in the model above. Blending the limits by them is only tested.
-- A flux passes the check exactly when it's from 1 to 998. No `Indices` holds 999 or more, so no forecast is made from such a flux.
+- A search always ends, for any dates and bands. It could only panic if the model gave a frequency that's infinite, not a number or too large to hold.
+
+Of the model:
 - The optimum is 85% of the maximum, rounded down to a kilohertz.
-- A flux under 64 is turned into no sunspots, and any other into some.
+- `SolarFlux.of` accepts just the numbers from 1 to 998. No `Indices` holds 999 or more, so no forecast is made from such a flux.
+- A flux under 64 converts to no sunspots, and any other to some. That the limits use that number is only tested.
+- A path is cut into enough hops for none to be longer than 3,500 km, and a caller can't change its length. That `distance_km` is its true length, and `hops()` its count of hops, is only tested.
+- A path is marked as still gaining a hop exactly when it has two or more, and is less than 500 km too long for one fewer. It has then gained the share that the model above gives. Blending the limits by that share is only tested.
 
 Of local days:
 - The dates are just those on which a minute of the range falls, once each and in order.
 - An opening's local times are its UTC times plus the offset.
 - Each opening is listed under every local day that it reaches, once and in order, and under no other.
-- A minute is shown as open or closed exactly when its UTC date is in the range and has indices, and as open exactly when the search found it so. A day is partial exactly when only some of its minutes are known, and its reason is the true one.
+- A minute is shown as open or closed exactly when its UTC date is in the range and has indices, and as open exactly when the search found it so. A day is partial exactly when only some of its minutes are known, and it says rightly whether the rest is missing or wasn't searched.
 - Listing fails exactly when a minute of the range has a local date beyond the calendar. It always ends, and never panics.
 
 Of a plan:
 - In every minute of a suggestion, its stretch and its backups, both operators are free, and a search of the same dates shows that band open on that path.
 - Each suggestion is the best slot left, by the rules above, with its true margin. There are never more than were wanted, and fewer only if no slot is left.
 - A stretch is the whole run around its suggestion. The backups are just the other slots with the same minutes, once each and best first.
-- A span covers just the local minutes that it's said to above, and a local time is UTC plus the operator's offset.
+- A free span covers just the minutes from its first to its last, running into the next day if the last is the earlier.
+- A local time is UTC plus the operator's offset. That each weekday has the right name, there and in a free span, is only tested.
 - The missing dates are just those of the range that the lookup has nothing for, in order.
 - A plan fails exactly when its dates are backward or the lookup fails. One that succeeds has asked for each date once, in order.
 - A plan always ends. It could only panic where a search could, or if the model gave a lowest frequency of 0 or less.
 
 ### Where the proofs stop
-- They're about searches and plans that don't panic, and take the lookup to be a plain function of the date, as reading a table in memory is. They don't cover one that reads a file, though its answers go through the same proved code.
-- They show that a search and a plan follow `limits_at`, and not that its lowest and maximum frequencies are right.
-- That a search or a plan ends, where it can panic and how often it calls the lookup are proved for a lookup that reads a Map (proved.stet). So is a plan's agreement with a search. Your own lookup may hang or panic by itself.
+- They take your lookup to give the same answer whenever it's asked for a date, as a table in memory does. They don't cover one that reads a file, though its answers go through the same code.
+- Some are only proved for a lookup that reads a Map (proved.stet): that a call ends, where it can panic, how often it asks, and that a plan agrees with a search. Your own lookup may hang or panic by itself.
+- They leave out running out of memory, which is a panic too. A plan on ten bands and both routes needs about 12 MB for each year of its range, even where the days are missing, so end the range where your table ends.
+- The rules about answers say nothing of a call that panics.
 
 ## What's checked another way
 - **By the compiler:** a search or a plan never changes your table. A lookup that changes a variable or a port's provider, or writes a file, doesn't compile. It may still log or print. test/read_only_lookup.sh tries each of those three changes.
