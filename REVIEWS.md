@@ -1,5 +1,35 @@
 # Reviews
 
+## 2027-01-07, at 55e0e0d
+**One bug was found.** This review looked where the one below didn't.
+
+### Bug: a program that calls `search` can't be released
+- **Input.** Run `stet new app tool`, and in it `stet add DIR radio/bandwindow`. Put README.md's first example, unchanged, in place of the starter's sample, and run `stet release`.
+- **The right answer** is a release in out/. SPEC.md asks for a package that other programs import, and this is README.md's own way to use it.
+- **What happened.** Nothing was built, and the error is inside the package:
+
+  ```text
+  deps/radio.bandwindow/bandwindow.stet:238: not proved: the proof obligation on line 288 isn't proved. The search reached its limit where the function ends at line 288.
+  release: FAILED: the claim at deps/radio.bandwindow/bandwindow.stet:238 isn't proved.
+  ```
+- All four callers of `search` that were tried failed there. They include README.md's second example, and a search of one day with no bands. Trying again, `--no-tests` and `stet prove --fresh --thorough` fail too. The third example, which only plans, is released.
+- The first example is released with the package as it was at f0edf4a, and isn't at e1396d7.
+- The package's own `stet prove --thorough` and `stet release` pass, as does the caller's `stet prove deps`. The caller's `stet build` works too, and prints what README.md says.
+
+### What else was tried
+All of it was from another project, and none of it showed a bug.
+- 4,887 drawn cases across the whole calendar, each compared with a changed copy of itself: ends or operators swapped, the range split, bands and spans reordered, fewer suggestions wanted, and each index raised by 1. Bands were also set exactly on a minute's limits, and 1 kHz outside them. A development build agreed with an optimized one on 196 of the cases.
+- 16 more lookups that could change something, by a shared or locked provider, a provider that calls another, a task, an open file or folder, standard input or another program. None compiles. Nor does a caller that alters a `Forecast` or a `RadioPath`.
+- Searches in 8 tasks, in a parallel loop, inside a lookup, and after a lookup's panic. A CSV table with a flux of 999, 999.9, -1, 0 or none, read straight into `SolarFlux`, fails the search and names the line.
+- One place written two ways, at a pole or on the date line, and ends under 1 cm from the same or opposite. For 100 m more from no length, through the antipode and up to a full circle, the largest step was 0.032 MHz.
+- Many bands, paths and ties over a week. Searching 28,000 bands took 1.2 s, and planning them 2.4 s. Planning 340 paths took 1.9 s. Searching ten bands to 9999, with one year of indices, took 2 s and 1.6 GB.
+
+### Gaps for the owner to decide
+These follow from the model that README.md gives, so they aren't counted as bugs. What's said of real bands is from memory, as there are no measurements here.
+
+1. **A band that the model doesn't cover is shown as closed, and not as unknown.** On 16 paths through 2027, with fluxes of 70, 150 and 203 and an A index of 4, 6 m (50.11 MHz) and 630 m (0.475 MHz) never opened. Nor did 30 m or any higher band between two places 2 km apart, which ground wave would join. README.md names VHF and the floor of 1.4 MHz, but not ground wave. Should a band outside HF be refused, and ground wave be named?
+2. **Near solar minimum, nothing above 20 m opens.** From London to Cape Town, with a flux of 70 and an A index of 0, 17 m and 15 m are closed for all of 2027. With a flux of 90, 15 m still is. Paths across the equator are the ones that keep those bands at solar minimum, so an operator would stay off an open band. README.md only says that the equatorial anomaly is left out. Should it say what follows?
+
 ## 2027-01-07, at 8024ff7
 **No bug was found.**
 
