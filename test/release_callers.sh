@@ -2,6 +2,8 @@
 # A program that uses the package as README.md shows can be released. Its release proves some of the
 # package's claims again, for just the code that it calls, and without proofs/found/. So the
 # package's own proofs can pass while a caller's don't, and this releases real callers to find out.
+#
+# It stops after the quick ones unless it's given the word "all", as by slow/release_callers.sh.
 set -eu
 
 package=$PWD
@@ -32,15 +34,78 @@ new_caller() {
   quietly stet add "$package" radio/bandwindow
 }
 
-# Releases the project, whose program has to print what's in the file "expected".
+# Releases the project, whose program has to print what's in the file "expected". A release searches
+# longer than `stet prove` does, so that goes first, to catch a proof that only just passes.
 releases() {
+  quietly stet prove
   quietly stet release
   out/main > printed
   quietly diff expected printed
   echo "released $caller"
 }
 
-new_caller example_1
-block stet 1 > src/main.stet
-block text 1 > expected
+releases_example() {
+  new_caller "example_$1"
+  block stet "$1" > src/main.stet
+  block text "$1" > expected
+  releases
+}
+
+# Releases a program called $1, which prints the value of $2, and has to print $3.
+releases_call() {
+  new_caller "$1"
+  cat > src/main.stet <<END
+import radio/bandwindow { Indices, Operator, Place, RadioPath, Request, SolarFlux }
+import io
+import time { Date }
+
+pub data Unreadable { date: Date }
+
+pub fn from_file(date: Date) -> Indices? {
+  text = io.read("flux/{date}") catch io.Error { reason: :missing, .. } { return none }
+  flux = text.trim().to_int() else fail Unreadable { date }
+  Indices { solar_flux: try SolarFlux.of(flux), a_index: 7 }
+}
+
+pub const idle = Operator { offset: 0, free: [] }
+pub const request = Request { length: 30, gap: 0, wanted: 1 }
+
+fn main() {
+  here = Place { latitude: 51.507, longitude: -0.128 }
+  path = RadioPath(here, here)
+  today = Date { year: 2027, month: 1, day: 7 }
+  answer = $2
+  Console.print("{answer}")
+}
+END
+  quietly stet needs src/main.stet --fix
+  mkdir flux
+  echo 150 > flux/2027-01-07
+  echo "$3" > expected
+  releases
+}
+
+releases_example 1
+releases_call no_bands 'bandwindow.search(path, today, today, [], _ => none).size' 0
+
+[ "${1:-}" = all ] || exit 0
+
+# The rest of README.md's programs, however many it has, and one that does the work of them all.
+examples=$(grep -c '^```stet$' "$package/README.md")
+for n in $(seq 2 "$examples"); do releases_example "$n"; done
+
+new_caller all_examples
+for n in $(seq "$examples"); do
+  block stet "$n" | sed 's/^fn main/pub fn run/' > "src/example_$n.stet"
+  block text "$n" >> expected
+  echo "import ./example_$n" >> imports
+  echo "  example_$n.run()" >> calls
+done
+{ cat imports; printf '\nfn main() {\n'; cat calls; echo '}'; } > src/main.stet
 releases
+
+# The proofs are made again for each lookup, so these have one that reads files and can fail.
+releases_call search_files \
+  'bandwindow.search(path, today, today, bandwindow.hf_bands, from_file).size' 10
+releases_call plan_files \
+  'bandwindow.plan([path], today, today, [], [idle, idle], request, from_file).missing.size' 0
