@@ -226,7 +226,17 @@ pub fn search<E>(
     }
   }
 
-  forecasts(path, readings, bands)
+  found = forecasts(path, readings, bands)
+
+  // A caller's release proves the claim about cut-off openings again, and is quicker for this.
+  prove every forecast in found {
+    every at: UtcMinute {
+      forecast.knows_minute(at.number())
+        == (first <= at.date <= last and lookup(at.date) is not none)
+    }
+  }
+
+  found
 }
 
 // A claim can't count a parameter's calls, so the lookup is always called through this.
@@ -274,20 +284,10 @@ fn forecast_of(band: Band, found: [Opening], readings: [Reading]) -> Forecast {
     day.date == readings[i].date and (day.outlook is :missing) == (readings[i].indices is none)
   }
 
-  // An opening covers its ends, and the start of any later day that it reaches.
-  prove every opening in found { covers(found, opening.first) and covers(found, opening.last) }
-  prove every reading in readings {
-    every opening in found {
-      if days.reaches(opening, reading.date) and opening.first.date != reading.date {
-        opening.has(UtcMinute { date: reading.date, minute: 0 })
-          and covers(found, UtcMinute { date: reading.date, minute: 0 })
-      }
-    }
-  }
+  listed = readings.map(reading => days.day_of(reading, found))
 
-  Forecast {
-    band,
-    openings: copy found,
-    days: readings.map(reading => days.day_of(reading, found)),
-  }
+  // A caller's release has to prove Forecast's claims here too, and runs out of steps without this.
+  proof days.openings_are_on_known_days(found, listed)
+
+  Forecast { band, openings: copy found, days: listed }
 }

@@ -1,7 +1,7 @@
 // Lists a band's openings day by day.
 
 import time { Date }
-import ./openings { Opening, are_sorted_and_apart }
+import ./openings { Opening, UtcMinute, are_sorted_and_apart, covers }
 import ./scan { Reading }
 
 // A day is `missing` if the lookup had no indices for it. Otherwise it has each opening that
@@ -49,4 +49,36 @@ pub fn day_of(reading: Reading, all: [Opening]) -> Day {
   from = all.partition_point(opening => opening.last.date.day_number() < today)
   to = all.partition_point(opening => opening.first.date.day_number() <= today)
   Day { date: reading.date, outlook: :openings(copy all[from..to]) }
+}
+
+// If each open minute is on a known day, each opening's ends are, and none reaches a missing day.
+pub proof fn openings_are_on_known_days(all: [Opening], days: [Day]) {
+  require are_sorted_and_apart(all)
+  require every i, day in days { day.date.day_number() == days[0].date.day_number() + i }
+  require every at: UtcMinute {
+    if covers(all, at) {
+      any day in days { day.date == at.date and day.outlook is not :missing }
+    }
+  }
+
+  claim every opening in all {
+    is_known(days, opening.first.number()) and is_known(days, opening.last.number())
+  }
+
+  claim every day in days {
+    if day.outlook is :missing {
+      every opening in all { not reaches(opening, day.date) }
+    }
+  }
+
+  // An opening covers its ends, and the start of any later day that it reaches.
+  prove every opening in all { covers(all, opening.first) and covers(all, opening.last) }
+  prove every day in days {
+    every opening in all {
+      if reaches(opening, day.date) and opening.first.date != day.date {
+        opening.has(UtcMinute { date: day.date, minute: 0 })
+          and covers(all, UtcMinute { date: day.date, minute: 0 })
+      }
+    }
+  }
 }
