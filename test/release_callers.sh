@@ -10,6 +10,16 @@ package=$PWD
 folder=$(mktemp -d)
 trap 'rm -rf "$folder"' EXIT
 
+# `stet add` takes over a minute to check the package's `must` line, as the gate has just done. So
+# the quick ones add a copy without that line, which leaves a caller the same claims to prove.
+scope=${1:-quick}
+added=$package
+if [ "$scope" = quick ]; then
+  added=$folder/copy
+  mkdir -p "$added/core" "$added/proofs"
+  for file in *.stet core/*.stet proofs/*.stet; do sed '/^must /d' "$file" > "$added/$file"; done
+fi
+
 # Prints README.md's code block of the kind $1 that has the number $2, from 1.
 block() {
   awk -v fence="\`\`\`$1" -v wanted="$2" '
@@ -31,7 +41,7 @@ new_caller() {
   caller=$1
   quietly stet new "$folder/$caller" tool empty
   cd "$folder/$caller"
-  quietly stet add "$package" radio/bandwindow
+  quietly stet add "$added" radio/bandwindow
 }
 
 # Releases the project, whose program has to print what's in the file "expected". A release searches
@@ -88,7 +98,7 @@ END
 releases_example 1
 releases_call no_bands 'bandwindow.search(path, today, today, [], _ => none).size' 0
 
-[ "${1:-}" = all ] || exit 0
+if [ "$scope" = quick ]; then exit 0; fi
 
 # The rest of README.md's programs, however many it has, and one that does the work of them all.
 examples=$(grep -c '^```stet$' "$package/README.md")
