@@ -7,6 +7,7 @@ import bandwindow {
   Weekday,
 }
 import random
+import tasks
 import time { Date }
 
 fn local_time(operator: Operator, at: UtcMinute) -> LocalTime {
@@ -178,4 +179,30 @@ test "the drawn cases often have several suggestions, backups, a second path and
   expect plans.count(plan => plan.suggestions.any(found => found.backups.size > 1)) >= 5
   expect plans.count(plan => plan.suggestions.any(found => found.path > 0)) >= 3
   expect plans.count(plan => plan.suggestions.size > 0 and plan.missing.size > 0) >= 3
+}
+
+type DayCount = Int where 0 <= it <= 10_000
+
+// A search of one band has to fit the same limit, which goes by the days and by nothing else.
+test "missing days at either end change no suggestion, and cost about what a search's do" (
+  seed: u64,
+  before: DayCount,
+  after: DayCount,
+) {
+  set_time_limit(120s)
+  case = case_from(seed)
+  first = Date.from_day_number(case.dates[0].day_number() - before)
+  last = Date.from_day_number(case.dates[case.dates.size - 1].day_number() + after)
+  longer = Case { ..case, dates: first.through(last) }
+
+  (path, bands) = (case.paths[0], case.bands[..1])
+  limits = tasks.Limits { memory: 2_000_000 + 300 * longer.dates.size }
+  _ = tasks.isolated(limits: limits, () => {
+    bandwindow.search(path, first, last, bands, date => case.solar.get(date))
+  })
+
+  expect tasks.isolated(limits: limits, () => real_plan(longer)) == Plan {
+    suggestions: real_plan(case).suggestions,
+    missing: longer.dates.filter(date => not case.solar.has(date)),
+  }
 }
