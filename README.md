@@ -239,7 +239,9 @@ no indices for 2027-01-10
 
 A number outside its range is a panic here too, so check those from a user with `UtcOffset.of`, `MinuteOfDay.of`, `ContactMinutes.of`, `GapMinutes.of` and `SuggestionCount.of`, which return none.
 
-Planning a year on ten bands and both routes takes about a second, and 14 MB. Both grow in step with the number of days, paths and bands, and the memory does so for missing days too.
+Planning a year on ten bands and both routes takes about a second, and 14 MB. Both grow in step with the number of days, paths and bands.
+
+Missing days before the first day with indices, or after the last, cost about what they cost a search of one band, however many paths and bands there are. So 9999-12-31 can stand for "as far as my table goes". The whole calendar takes about half a second and 430 MB. **A missing day between two that have indices takes as much memory as any other,** so leave out a stray date that's far from the rest.
 
 ## The model
 The path is cut into equal hops of up to 3,500 km, each reflected 300 km above its midpoint.
@@ -293,7 +295,7 @@ Of a plan:
 ### Where the proofs stop
 - They take your lookup to give the same answer whenever it's asked for a date, as a table in memory does. They don't cover one that reads a file, though its answers go through the same code.
 - Some are only proved for a lookup that reads a Map (proved.stet): that a call ends, where it can panic, how often it asks, and that a plan agrees with a search. Your own lookup may hang or panic by itself.
-- They leave out running out of memory, which is a panic too. A plan on ten bands and both routes needs about 12 MB for each year of its range, even where the days are missing, so end the range where your table ends.
+- They leave out running out of memory, which is a panic too. A plan on ten bands and both routes needs about 12 MB for each year from its first day with indices to its last, even where the days between are missing.
 - The rules about answers say nothing of a call that panics.
 
 ## What's checked another way
@@ -308,6 +310,7 @@ Of a plan:
 - That the frequencies are always finite, above 0 and small enough, and that making a path doesn't panic.
 - That each of `hf_bands` is inside the allocation that all three ITU regions share. Your license may allow less.
 - That a year's plan takes under ten seconds, with the shortest and longest contacts and gaps, and a span for each minute of the week.
+- That missing days at the ends of a plan take about as much memory as in a search, and that a plan of the whole calendar with two days of indices takes under ten seconds and 1 GB.
 - That listing 11 years of ten bands by local days takes under a second.
 - That a new project that adds the package can be released, with each example above, with all three, and with a lookup that reads files. A release proves some of the package's claims again, which can take a minute or two. test/release_callers.sh tries two searches, and slow/release_callers.sh tries them all.
 - That the examples above find those openings and suggestions, and that a caller can name each failure and check each range.

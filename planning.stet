@@ -133,6 +133,15 @@ data Given {
   request: Request,
 }
 
+// The same, from the first day that has indices to the last.
+fn Given.trimmed(self) -> Given {
+  proved require scan.are_consecutive(@readings)
+
+  claim result.is_trimmed_from(self)
+
+  Given { ..self, readings: copy scan.trim(@readings) }
+}
+
 fn Given.scores(self) -> Scores {
   proved require scan.are_consecutive(@readings)
 
@@ -141,7 +150,29 @@ fn Given.scores(self) -> Scores {
   margins.scores_of(@paths, @readings, @bands.map(band => band.frequency), @pair)
 }
 
+// Scores take a byte for each path, band and minute, so the missing days at each end are left out.
 fn suggest(given: Given) -> List<Suggestion> {
+  proved require scan.are_consecutive(given.readings)
+
+  claim never panics except [ionosphere.to_megahertz, margins.score_of]
+  claim terminates
+
+  claim result == suggest_by_scores(given.trimmed())
+  claim given.are_the_best(result)
+  claim every found in result { given.can_use_all_of(found) }
+
+  trimmed = given.trimmed()
+  suggestions = suggest_by_scores(trimmed)
+
+  proof trimming_keeps_the_best(given, trimmed, suggestions)
+  prove every found in suggestions { given.can_use_all_of(found) } by {
+    trimming_keeps_it_usable(given, trimmed, found)
+  }
+
+  suggestions
+}
+
+fn suggest_by_scores(given: Given) -> List<Suggestion> {
   proved require scan.are_consecutive(given.readings)
 
   claim never panics except [ionosphere.to_megahertz, margins.score_of]

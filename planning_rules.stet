@@ -86,6 +86,14 @@ spec fn Given.are_the_best(self, suggestions: [Suggestion]) -> Bool {
     }
 }
 
+// It only differs from `whole` in leaving off the missing days at each end.
+spec fn Given.is_trimmed_from(self, whole: Given) -> Bool {
+  opaque
+  identical(self, Given { ..whole, readings: @readings })
+    and scan.are_consecutive(whole.readings)
+    and scan.is_trimmed_from(@readings, whole.readings)
+}
+
 // The table has each path's and band's margin in each minute of the range.
 spec fn Given.has_scores(self, scores: Scores) -> Bool {
   scan.are_consecutive(@readings)

@@ -16,6 +16,26 @@ pub spec fn are_consecutive(readings: [Reading]) -> Bool {
   }
 }
 
+// Both have the same days with indices, and `trimmed` starts and ends with one unless it's empty.
+pub spec fn is_trimmed_from(trimmed: [Reading], all: [Reading]) -> Bool {
+  are_consecutive(trimmed)
+    and (trimmed.is_empty()
+      or (trimmed[0].indices is not none and trimmed[trimmed.size - 1].indices is not none))
+    and (every reading in trimmed { all.has(reading) })
+    and every reading in all { reading.indices is none or trimmed.has(reading) }
+}
+
+// Leaves off the missing days at each end.
+pub fn trim(readings: [Reading]) -> [Reading] {
+  proved require are_consecutive(readings)
+
+  claim is_trimmed_from(result, readings)
+
+  first = readings.find_where(reading => reading.indices is not none)
+  last = readings.find_last_where(reading => reading.indices is not none)
+  if first is some(from) and last is some(to) { readings[from..to + 1] } else { [] }
+}
+
 // The rule for when a frequency is open, on a day that has these indices.
 pub spec fn is_usable(
   path: RadioPath,

@@ -142,3 +142,79 @@ proof fn chosen_are_the_best(
     prove turn < chosen.size and not other.is_better_than(chosen[turn])
   }
 }
+
+// Scores are only worked out for the trimmed range. These carry its rules over to the whole one.
+
+proof fn trimming_keeps_a_margin(
+  whole: Given,
+  trimmed: Given,
+  path: Size,
+  band: Band,
+  at: UtcMinute,
+) {
+  require trimmed.is_trimmed_from(whole)
+
+  claim trimmed.margin_on(path, band, at) == whole.margin_on(path, band, at)
+}
+
+proof fn trimming_keeps_a_slot(
+  whole: Given,
+  trimmed: Given,
+  path: Size,
+  band: Band,
+  first: UtcMinute,
+  margin: Margin,
+) {
+  require trimmed.is_trimmed_from(whole)
+
+  claim trimmed.keeps(path, band, first, margin) == whole.keeps(path, band, first, margin)
+
+  prove every at: UtcMinute {
+    trimmed.margin_on(path, band, at) == whole.margin_on(path, band, at)
+  } by {
+    trimming_keeps_a_margin(whole, trimmed, path, band, at)
+  }
+
+  // A slot's last minute has a margin, so it's on a day that's kept.
+  if whole.keeps(path, band, first, margin) {
+    prove whole.margin_on(path, band, first) >= 0
+    last = utc_minute(whole.readings, whole.position_of(first) + whole.request.length - 1)
+    prove trimmed.margin_on(path, band, last) >= 0
+  }
+}
+
+proof fn trimming_keeps_the_best(whole: Given, trimmed: Given, suggestions: [Suggestion]) {
+  require trimmed.is_trimmed_from(whole), trimmed.are_the_best(suggestions)
+
+  claim whole.are_the_best(suggestions)
+
+  // Waiting for the prover to look inside these takes a long search, which callers would repeat.
+  unfold trimmed.are_the_best(suggestions)
+  unfold whole.are_the_best(suggestions)
+
+  prove trimmed.bands == whole.bands and trimmed.request == whole.request
+
+  prove every found in suggestions {
+    whole.keeps(found.path, found.band, found.first, found.margin)
+  } by {
+    trimming_keeps_a_slot(whole, trimmed, found.path, found.band, found.first, found.margin)
+  }
+
+  prove every turn in 0..min(suggestions.size + 1, whole.request.wanted) {
+    every rival: Rival {
+      if whole.allows(rival, suggestions[..turn]) {
+        turn < suggestions.size and not rival.beats(suggestions[turn], whole.bands)
+      }
+    }
+  } by {
+    band = whole.bands[rival.band]
+    trimming_keeps_a_slot(whole, trimmed, rival.path, band, rival.first, rival.margin)
+    prove trimmed.allows(rival, suggestions[..turn])
+  }
+}
+
+proof fn trimming_keeps_it_usable(whole: Given, trimmed: Given, found: Suggestion) {
+  require trimmed.is_trimmed_from(whole), trimmed.can_use_all_of(found)
+
+  claim whole.can_use_all_of(found)
+}
