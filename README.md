@@ -288,13 +288,14 @@ Of a plan:
 - A stretch is the whole run around its suggestion. The backups are just the other slots with the same minutes, once each and best first.
 - A free span covers just the minutes from its first to its last, running into the next day if the last is the earlier.
 - A local time is UTC plus the operator's offset. That each weekday has the right name, there and in a free span, is only tested.
+- Adding missing days to either end of the range never changes the suggestions.
 - The missing dates are just those of the range that the lookup has nothing for, in order.
 - A plan fails exactly when its dates are backward or the lookup fails. One that succeeds has asked for each date once, in order.
 - A plan always ends. It could only panic where a search could, or if the model gave a lowest frequency of 0 or less.
 
 ### Where the proofs stop
 - They take your lookup to give the same answer whenever it's asked for a date, as a table in memory does. They don't cover one that reads a file, though its answers go through the same code.
-- Some are only proved for a lookup that reads a Map (proved.stet): that a call ends, where it can panic, how often it asks, and that a plan agrees with a search. Your own lookup may hang or panic by itself.
+- Some are only proved for a lookup that reads a Map (proved.stet): that a call ends, where it can panic, how often it asks, that a plan agrees with a search, and that missing days at its ends change no suggestion. Your own lookup may hang or panic by itself.
 - They leave out running out of memory, which is a panic too. A plan on ten bands and both routes needs about 12 MB for each year from its first day with indices to its last, even where the days between are missing.
 - The rules about answers say nothing of a call that panics.
 

@@ -125,7 +125,7 @@ fn missing_of(readings: [Reading]) -> List<Date> {
 }
 
 // All that the suggestions depend on, once the lookup has answered.
-data Given {
+internal data Given {
   paths: List<RadioPath>,
   readings: List<Reading>,
   bands: List<Band>,
@@ -151,7 +151,7 @@ fn Given.scores(self) -> Scores {
 }
 
 // Scores take a byte for each path, band and minute, so the missing days at each end are left out.
-fn suggest(given: Given) -> List<Suggestion> {
+internal fn suggest(given: Given) -> List<Suggestion> {
   proved require scan.are_consecutive(given.readings)
 
   claim never panics except [ionosphere.to_megahertz, margins.score_of]

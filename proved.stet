@@ -3,7 +3,7 @@
 
 import time { Date }
 import ./bandwindow {
-  Band, Forecast, Indices, Offer, Operator, Plan, RadioPath, Request, SolarFlux, UtcOffset,
+  Band, Forecast, Given, Indices, Offer, Operator, Plan, RadioPath, Request, SolarFlux, UtcOffset,
 }
 import ./core/days { is_known }
 import ./core/ionosphere
@@ -12,7 +12,7 @@ import ./core/local_times { LocalMinute }
 import ./core/margins
 import ./core/openings { UtcMinute, covers }
 import ./core/operators { are_free }
-import ./core/scan { is_usable }
+import ./core/scan { Reading, is_usable }
 
 // Any search of a table in memory. It has no `require`, so a search has to take every input.
 pub fn search_table(
@@ -117,7 +117,22 @@ pub fn plan_table(
     }
   }
 
+  claim if succeeds {
+    readings = readings_in(solar, first, last)
+    result.suggestions == bandwindow.suggest(Given { paths, readings, bands, pair, request })
+  }
+
   bandwindow.plan(paths, first, last, bands, pair, request, date => look_up(solar, date))
+}
+
+spec fn readings_in(solar: Map<Date, Indices>, first: Date, last: Date) -> [Reading] {
+  claim scan.are_consecutive(result)
+  claim every reading: Reading {
+    result.has(reading)
+      == (first <= reading.date <= last and reading.indices == solar.get(reading.date))
+  }
+
+  first.through(last).map(date => Reading { date, indices: solar.get(date) })
 }
 
 // This has `plan`'s own claims cover any lookup, as `search_any` does for a search's.
@@ -160,6 +175,35 @@ pub proof fn a_plan_only_offers_what_a_search_shows(
       }
     }
   }
+}
+
+// Adding missing days to either end of a plan's range never changes its suggestions.
+pub proof fn missing_days_at_the_ends_change_no_suggestion(
+  paths: [RadioPath],
+  earlier: Date,
+  first: Date,
+  last: Date,
+  later: Date,
+  bands: [Band],
+  pair: [Operator; 2],
+  request: Request,
+  solar: Map<Date, Indices>,
+) {
+  require earlier <= first <= last <= later
+  require every date: Date {
+    if earlier <= date < first or last < date <= later { not solar.has(date) }
+  }
+
+  claim if plan_table(paths, earlier, later, bands, pair, request, solar) returns longer {
+    if plan_table(paths, first, last, bands, pair, request, solar) returns shorter {
+      longer.suggestions == shorter.suggestions
+    }
+  }
+
+  bandwindow.missing_days_change_nothing(
+    Given { paths, readings: readings_in(solar, earlier, later), bands, pair, request },
+    Given { paths, readings: readings_in(solar, first, last), bands, pair, request },
+  )
 }
 
 // Nobody reading a local day takes a minute for closed when it has no indices or wasn't searched,

@@ -218,3 +218,17 @@ proof fn trimming_keeps_it_usable(whole: Given, trimmed: Given, found: Suggestio
 
   claim whole.can_use_all_of(found)
 }
+
+// The suggestions only depend on the days that have indices.
+internal proof fn missing_days_change_nothing(a: Given, b: Given) {
+  require scan.are_consecutive(a.readings), scan.are_consecutive(b.readings)
+  require identical(a, Given { ..b, readings: a.readings })
+  require scan.have_the_same_indices(a.readings, b.readings)
+
+  claim suggest(a) == suggest(b)
+
+  unfold a.trimmed().is_trimmed_from(a)
+  unfold b.trimmed().is_trimmed_from(b)
+  scan.trim_alike(a.trimmed().readings, a.readings, b.trimmed().readings, b.readings)
+  prove identical(a.trimmed(), b.trimmed())
+}
