@@ -2,6 +2,14 @@
 
 A Stet package that finds when each amateur band is open over a radio path. Give it the path's two ends, a range of dates, some bands and a way to look up solar indices. It returns the UTC minutes in which each band is at or above the lowest usable frequency, and at or below the optimum. It can also list them by your own local days, and suggest the best times for a contact between two operators.
 
+## A band that's shown as closed may be open
+**The model can show the upper bands as closed when they're open,** so listen before you give up on one. It leaves out three things that open them:
+- **The winter anomaly** matters on mid-latitude paths in winter daylight, most of all over the North Atlantic and North America from about October to March, near solar maximum. From London to New York through 2027, with a flux of 203 and an A index of 0, 28.2 MHz only opens from 1 March to 12 October. Yet winter is known as that path's best season on 10 m.
+- **The equatorial anomaly** matters on paths that cross the magnetic equator, or are reflected within about 20 degrees of it, from the afternoon until late in the evening. It lasts all year, is strongest around the equinoxes, and keeps such paths open even near solar minimum. From London to Cape Town through 2027, with a flux of 70 and an A index of 0, no band above 20 m opens in the model.
+- **Sporadic E** matters at mid-latitudes by day and in the evening, in hops of up to about 2,000 km, whatever the flux. Its main season is May to August in the north, and November to February in the south.
+
+Those places and seasons are general knowledge, and weren't measured for this package.
+
 ## Using it
 Add the package to your project, where DIR is this folder:
 
@@ -254,7 +262,7 @@ A path gains each hop gradually, over the 500 km after each multiple of 3,500 km
 - The path's lowest and maximum are each d/500 of the figure for n + 1 hops, and the rest of the figure for n. Only then are they rounded, and the optimum is 85% of that maximum.
 - The path still reports its real length, and n + 1 hops.
 
-It's a rough guide, and hasn't been compared with measurements. It leaves out power, antennas, noise, sporadic E, the winter and equatorial anomalies, and everything that opens VHF.
+It's a rough guide, and hasn't been compared with measurements. It leaves out power, antennas, noise, sporadic E, the winter and equatorial anomalies, and everything that opens VHF. So [a band that's shown as closed may be open](#a-band-thats-shown-as-closed-may-be-open).
 
 ## What's proved
 The proofs show that searches, local days and plans follow the limits that `limits_at` gives. They don't show that its lowest and maximum frequencies are right, or that a band will really be open.
@@ -314,5 +322,6 @@ Of a plan:
 - That missing days at the ends of a plan take about as much memory as in a search, and that a plan of the whole calendar with two days of indices takes under ten seconds and 1 GB.
 - That listing 11 years of ten bands by local days takes under a second.
 - That a new project that adds the package can be released, with each example above, with all three, and with a lookup that reads files. A release proves some of the package's claims again, which can take a minute or two. test/release_callers.sh tries two searches, and slow/release_callers.sh tries them all.
+- That the model gives the two examples of bands that are shown as closed.
 - That the examples above find those openings and suggestions, and that a caller can name each failure and check each range.
 - That a lookup's failure is passed on unchanged and ends the asking, and how openings, local times, dates in the wrong order and a minute beyond the calendar print.
