@@ -1,8 +1,8 @@
 // The other tests can see private names. These see only what README.md offers a caller.
 
 import bandwindow {
-  AIndex, BackwardDates, Band, Indices, Latitude, Longitude, NoSingleRoute, Place, RadioPath,
-  SolarFlux,
+  AIndex, BackwardDates, Band, Indices, Latitude, Longitude, Megahertz, NoSingleRoute, Place,
+  RadioPath, SolarFlux,
 }
 import sim
 import tasks
@@ -84,4 +84,14 @@ test "a day whose flux is 999 is missing, if the lookup checks it" {
     "2027-01-09 00:00 to 2027-01-09 09:23",
     "2027-01-09 20:36 to 2027-01-09 23:59",
   ]
+}
+
+fn band_at(frequency: Megahertz) -> Band { tasks.isolated(() => Band { name: "any", frequency }) }
+
+test "making a band that the model doesn't cover is a panic" {
+  expect band_at(1.4).frequency == 1.4 and band_at(30).frequency == 30
+
+  sim.allow_panics(1)
+  frequency: Megahertz = each(-14.1, -0.001, 0.0, 0.001, 0.475, 1.399, 30.001, 50.11)
+  expect band_at(frequency) fails tasks.StopReport { reason: :panic, .. }
 }
