@@ -85,6 +85,11 @@ pub proof fn a_flux_of_999_is_no_reading(indices: Indices, number: Int) {
   claim SolarFlux.of(number) == if 1 <= number <= 998 { some(number) } else { none }
 }
 
+// A search or a plan only takes a frequency as part of a `Band`, so none is made for any other.
+pub proof fn the_model_covers_every_band(band: Band) {
+  claim 1400 <= band.frequency.units <= 30_000
+}
+
 // Any plan from a table in memory, as `search_table` is for a search.
 pub fn plan_table(
   paths: [RadioPath],
