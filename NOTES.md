@@ -19,6 +19,7 @@
 13. Each opening is listed under every local day that it reaches, and under no other.
 14. A program that uses the package as README.md shows can be released.
 15. Adding missing days to either end of a plan's range never changes its suggestions.
+16. No forecast or plan is made for a band outside 1.4 to 30 MHz.
 
 ## Other rules
 - An opening that runs past midnight is listed whole under each of its days, so no open day looks closed. Each band also has one list for the whole range, which has each opening once.

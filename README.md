@@ -67,7 +67,7 @@ demo/main.stet is a longer program, which charts ten bands hour by hour. To buil
 | Name | What it is |
 |-|-|
 | `RadioPath(from, to)` | The great circle between two places, in degrees north and east. Add `:long` to go the long way round. It fails with `NoSingleRoute` if the ends are opposite, or are the same on the long route, to within 6 mm. |
-| `Band`, `hf_bands` | A name and one frequency in MHz, and a list of the ten bands from 160 m to 10 m. |
+| `Band`, `hf_bands` | A name and one frequency from 1.4 to 30 MHz, both included, and a list of the ten bands from 160 m to 10 m. |
 | `Indices` | A UTC day's 10.7 cm solar flux, as a whole number from 1 to 998, and its planetary A index, from 0 to 400. |
 | `search(path, first, last, bands, lookup)` | A `Forecast` for each band, with both dates included. It fails with `BackwardDates` if `last` is before `first`. |
 | `lookup` | Your function from a date to its `Indices`, or to none. It's asked once for each date, in order. It can read a table or a file, and if it fails, `search` fails in the same way. |
@@ -77,7 +77,9 @@ demo/main.stet is a longer program, which charts ten bands hour by hour. To buil
 | `forecast.may_start_earlier(opening)`, `may_end_later(opening)` | Whether the opening was cut off at midnight by an end of the range or by a missing day. |
 | `limits_at(path, indices, at)` | The lowest, optimum and maximum frequencies in one minute. |
 
-A number outside its type's range is a panic, so check those from a user or a file with `Latitude.of`, `Longitude.of`, `SolarFlux.of` and `AIndex.of`, which return none, and check that a band's frequency is above 0.
+A number outside its type's range is a panic, so check those from a user or a file with `Latitude.of`, `Longitude.of`, `BandFrequency.of`, `SolarFlux.of` and `AIndex.of`, which return none.
+
+The model doesn't cover bands such as 630 m and 6 m, so they're refused, and not shown as closed. A minute's limits may still be above 30 MHz. **Ground wave is left out,** so two places that are close enough for it may be in touch on a band that's shown as closed.
 
 The flux ends at 998 because some tables write 999.9 for a day with no reading. `SolarFlux.of` returns none for that, whether you round it up or down. Have your lookup return none too, and the day is shown as missing.
 
@@ -262,7 +264,7 @@ A path gains each hop gradually, over the 500 km after each multiple of 3,500 km
 - The path's lowest and maximum are each d/500 of the figure for n + 1 hops, and the rest of the figure for n. Only then are they rounded, and the optimum is 85% of that maximum.
 - The path still reports its real length, and n + 1 hops.
 
-It's a rough guide, and hasn't been compared with measurements. It leaves out power, antennas, noise, sporadic E, the winter and equatorial anomalies, and everything that opens VHF. So [a band that's shown as closed may be open](#a-band-thats-shown-as-closed-may-be-open).
+It's a rough guide, and hasn't been compared with measurements. It leaves out power, antennas, noise, ground wave, sporadic E, the winter and equatorial anomalies, and everything that opens VHF. So [a band that's shown as closed may be open](#a-band-thats-shown-as-closed-may-be-open).
 
 ## What's proved
 The proofs show that searches, local days and plans follow the limits that `limits_at` gives. They don't show that its lowest and maximum frequencies are right, or that a band will really be open.
@@ -278,6 +280,7 @@ Of a search:
 
 Of the model:
 - The optimum is 85% of the maximum, rounded down to a kilohertz.
+- `BandFrequency.of` accepts just the frequencies from 1.4 to 30 MHz. No `Band` holds any other, so no forecast or plan is made for one.
 - `SolarFlux.of` accepts just the numbers from 1 to 998. No `Indices` holds 999 or more, so no forecast is made from such a flux.
 - A flux under 64 converts to no sunspots, and any other to some. That the limits use that number is only tested.
 - A path is cut into enough hops for none to be longer than 3,500 km, and a caller can't change its length. That `distance_km` is its true length, and `hops()` its count of hops, is only tested.
@@ -309,7 +312,7 @@ Of a plan:
 
 ## What's checked another way
 - **By the compiler:** a search or a plan never changes your table. A lookup that changes a variable or a port's provider, or writes a file, doesn't compile. It may still log or print. test/read_only_lookup.sh tries each of those three changes.
-- **At run time:** a place, an index, a minute, an offset or a number in a request that's out of range, or a band's frequency that isn't above 0, is a panic where it's made. The tests try each range at its edges.
+- **At run time:** a place, a band's frequency, an index, a minute, an offset or a number in a request that's out of range is a panic where it's made. The tests try each range at its edges.
 
 ## What's only tested
 - The geometry and the sun's position, against published figures.

@@ -50,8 +50,12 @@ pub type LocalOutlook = local_days.LocalOutlook
 pub type Unknown = local_days.Unknown
 pub type UnknownReason = local_days.UnknownReason
 
-// A band is judged by one frequency, so give the one that you'd call on.
-pub data Band { name: Text, frequency: Megahertz } where frequency > 0
+// The frequencies that the model covers. It could only show any other as closed.
+pub type BandFrequency = Megahertz where 1.4 <= it <= 30
+
+// A band is judged by one frequency, so give the one that you'd call on. The field is a plain
+// Megahertz, so that a caller's sums and lists of them aren't held to a band's range.
+pub data Band { name: Text, frequency: Megahertz } where BandFrequency.of(frequency) is not none
 
 // The amateur bands from 160 m to 10 m, each at a frequency near its lower end.
 pub const hf_bands: List<Band> = [

@@ -1,13 +1,11 @@
 import io
-import sim
 import system { FakeDisk, FakeLog }
-import tasks
 import ./core/helpers { day, london, new_york, utc }
 
 const quiet = Indices { solar_flux: 150, a_index: 5 }
 const eighty = Band { name: "80 m", frequency: 3.6 }
 const twenty = Band { name: "20 m", frequency: 14.1 }
-const six = Band { name: "6 m", frequency: 50.1 }
+const ten = Band { name: "10 m", frequency: 28.2 }
 
 fn atlantic() -> RadioPath { RadioPath(london, new_york) }
 
@@ -47,7 +45,7 @@ test "a missing day is told apart from a closed one, and isn't filled in from it
     atlantic(),
     day("2027-01-07"),
     day("2027-01-09"),
-    [six, eighty],
+    [ten, eighty],
     date => known.get(date),
   ) else panic("two were asked for")
 
@@ -161,15 +159,6 @@ test "each of the usual bands is inside its amateur allocation" {
   }
 }
 
-fn band_at(frequency: Megahertz) -> Band { tasks.isolated(() => Band { name: "any", frequency }) }
-
-test "a band's frequency has to be above 0" {
-  expect band_at(0.001).frequency == 0.001
-
-  sim.allow_panics(1)
-  expect band_at(each(0.0, -0.001, -14.1)) fails tasks.StopReport { reason: :panic, .. }
-}
-
 test "the limits explain why 20 m opens and closes when it does" {
   date = day("2027-01-07")
   [opening] =
@@ -229,7 +218,7 @@ test "a lookup can read its table from files"
 // Generated numbers are rarely typical, so these keep to values at which bands open and close.
 data Weather { flux_above_minimum: u8, a_index: u8 }
 type FewDays = List<Weather?> where 1 <= it.size <= 4
-type Kilohertz = Int where 1500 <= it <= 30_000
+type Kilohertz = Int where 1400 <= it <= 30_000
 
 // This marks each minute by the spec's words, and only then looks for where the runs start and end.
 fn plain_openings(

@@ -3,7 +3,8 @@
 
 import time { Date }
 import ./bandwindow {
-  Band, Forecast, Given, Indices, Offer, Operator, Plan, RadioPath, Request, SolarFlux, UtcOffset,
+  Band, BandFrequency, Forecast, Given, Indices, Megahertz, Offer, Operator, Plan, RadioPath,
+  Request, SolarFlux, UtcOffset,
 }
 import ./core/days { is_known }
 import ./core/ionosphere
@@ -86,8 +87,10 @@ pub proof fn a_flux_of_999_is_no_reading(indices: Indices, number: Int) {
 }
 
 // A search or a plan only takes a frequency as part of a `Band`, so none is made for any other.
-pub proof fn the_model_covers_every_band(band: Band) {
+pub proof fn the_model_covers_every_band(band: Band, frequency: Megahertz) {
   claim 1400 <= band.frequency.units <= 30_000
+  claim BandFrequency.of(frequency)
+    == if 1400 <= frequency.units <= 30_000 { some(frequency) } else { none }
 }
 
 // Any plan from a table in memory, as `search_table` is for a search.

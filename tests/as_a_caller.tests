@@ -1,8 +1,8 @@
 // The other tests can see private names. These see only what README.md offers a caller.
 
 import bandwindow {
-  AIndex, BackwardDates, Band, Indices, Latitude, Longitude, Megahertz, NoSingleRoute, Place,
-  RadioPath, SolarFlux,
+  AIndex, BackwardDates, Band, BandFrequency, Indices, Latitude, Longitude, Megahertz,
+  NoSingleRoute, Place, RadioPath, SolarFlux,
 }
 import sim
 import tasks
@@ -94,4 +94,47 @@ test "making a band that the model doesn't cover is a panic" {
   sim.allow_panics(1)
   frequency: Megahertz = each(-14.1, -0.001, 0.0, 0.001, 0.475, 1.399, 30.001, 50.11)
   expect band_at(frequency) fails tasks.StopReport { reason: :panic, .. }
+}
+
+test "a caller can check a band's frequency first" {
+  expect BandFrequency.of(each(0.0, 0.475, 1.399, 30.001, 50.11)) is none
+
+  frequency: Megahertz = each(1.4, 30.0)
+  checked = BandFrequency.of(frequency) else panic("both ends are included")
+  expect Band { name: "any", frequency: checked }.frequency == frequency
+}
+
+fn retuned(frequency: Megahertz) -> Band {
+  tasks.isolated(() => {
+    var band = bands[0]
+    band.frequency = frequency
+    band
+  })
+}
+
+test "a band can't be moved out of the range afterward" {
+  expect retuned(30).frequency == 30
+
+  sim.allow_panics(1)
+  expect retuned(each(1.399, 30.001)) fails tasks.StopReport { reason: :panic, .. }
+}
+
+test "a band's frequency can be used as any other Megahertz" {
+  var frequencies = bands.map(band => band.frequency)
+  frequencies.push(50.11)
+  expect frequencies == [3.6, 50.11] and bands[0].frequency.mul_div(10, 1, :floor) == some(36.0)
+}
+
+fn openings_on(date: Date, indices: Indices, frequency: Megahertz) -> List<Text> {
+  path = RadioPath(london, new_york)
+  forecast = bandwindow.search(path, date, date, [Band { name: "any", frequency }], _ => indices)[0]
+  forecast.openings.map(opening => "{opening.first.clock()} to {opening.last.clock()}")
+}
+
+test "a band at either end of the range can open" {
+  expect openings_on(first, Indices { solar_flux: 150, a_index: 7 }, 1.4)
+    == ["00:00 to 08:59", "20:56 to 23:59"]
+
+  midsummer = Date { year: 2027, month: 6, day: 21 }
+  expect openings_on(midsummer, Indices { solar_flux: 203, a_index: 0 }, 30) == ["13:56 to 18:17"]
 }

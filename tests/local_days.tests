@@ -108,7 +108,9 @@ test "a local date beyond the calendar is a failure, even on a closed or a missi
     (Date { year: 0, month: 1, day: 1 }, -1, 0),
   )
 
-  forecast = forecast_at(each(3.6, 50.1), first: date, last: date, missing: [date][..each(0, 1)])
+  expect forecast_at(28.2, first: date, last: date).openings.is_empty()
+
+  forecast = forecast_at(each(3.6, 28.2), first: date, last: date, missing: [date][..each(0, 1)])
   expect forecast.local_days(offset) fails BeyondCalendar {
     at: bandwindow.UtcMinute { date, minute },
     offset,

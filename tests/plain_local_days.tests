@@ -50,7 +50,7 @@ fn plain_outlook(marks: Marks) -> LocalOutlook {
 }
 
 type FewDays = List<u8?> where 1 <= it.size <= 4
-type Kilohertz = Int where 1500 <= it <= 30_000
+type Kilohertz = Int where 1400 <= it <= 30_000
 
 test "local days agree with reading the clock in every minute" (
   from: Place,
