@@ -86,6 +86,18 @@ test "a day whose flux is 999 is missing, if the lookup checks it" {
   ]
 }
 
+test "a day whose flux of 150 was mistyped as 15 is missing, if the lookup checks it" {
+  twenty = [Band { name: "20 m", frequency: 14.1 }]
+  [typo, right] = [15, 150].map(flux => {
+    bandwindow.search(RadioPath(london, new_york), first, first, twenty, _ => {
+      Indices { solar_flux: try SolarFlux.of(flux), a_index: 7 }
+    })[0]
+  }) else panic("there are two")
+
+  expect right.openings.map(opening => "{opening}") == ["2027-01-07 11:52 to 2027-01-07 20:27"]
+  expect typo.days[0].outlook is :missing
+}
+
 fn band_at(frequency: Megahertz) -> Band { tasks.isolated(() => Band { name: "any", frequency }) }
 
 test "making a band that the model doesn't cover is a panic" {
