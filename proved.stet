@@ -80,8 +80,10 @@ pub fn search_any<E>(
   bandwindow.search(path, first, last, bands, lookup)
 }
 
-// The model only takes a flux as part of an `Indices`, so no forecast is made from 999 or more.
-pub proof fn a_flux_of_999_is_no_reading(indices: Indices, number: Int) {
+// The model only takes a flux as part of an `Indices`, so no forecast or plan is made from one
+// that's lower than the sun ever gives, or that marks a day with no reading.
+pub proof fn an_impossible_flux_is_no_reading(indices: Indices, number: Int) {
+  claim indices.solar_flux >= 50
   claim indices.solar_flux < 999
   claim SolarFlux.of(number) == if 1 <= number <= 998 { some(number) } else { none }
 }
