@@ -12,7 +12,7 @@
 6. A search or a plan never changes my table of indices.
 7. The optimum is always the same fraction of the maximum.
 8. Making a path 100 m longer, in the same direction, never moves any of its limits by more than 0.1 MHz.
-9. No forecast is ever made from a flux of 999 or more.
+9. No forecast or plan is ever made from a flux under 50, or of 999 or more.
 10. In every minute of a suggestion, its stretch and its backups, both operators are free and a search shows that band open on that path.
 11. Each suggestion is the best slot left, and there are fewer than I wanted only if none is left.
 12. An opening's local times are its UTC times plus the offset.
@@ -27,10 +27,10 @@
 - A path takes the short route unless the caller asks for the long one.
 - The model is this package's own, and the optimum is 85% of the maximum.
 - A path gains each hop gradually, by either route. If it's d km over n times 3,500 km, where n is 1 or more and d is under 500, its lowest and its maximum are each d/500 of the figure for n + 1 hops, and the rest of the figure for n equal hops at the angle of a 3,500 km one. Each of the two lowests is at least 1.4 MHz, and only the blend is rounded. The path still reports n + 1 hops.
-- A solar flux is a whole number from 1 to 998, since some tables write 999.9 for no reading. Checking any other number gives none, and making indices from one is a panic.
+- A solar flux is a whole number from 50 to 998, since the sun is never quieter, and some tables write 999.9 for no reading. Checking any other number gives none, and making indices from one is a panic.
 - A minute's limits are those at its first instant, rounded to a kilohertz: the lowest up, and the other two down.
 - A day's indices hold from 00:00 to 23:59 UTC, with no smoothing between days. So a band can open or close right at midnight.
-- A solar flux under 64 counts as a spotless sun. Above about 200, more flux adds absorption but no longer raises the maximum.
+- A solar flux from 50 to 63 counts as a spotless sun. Above about 200, more flux adds absorption but no longer raises the maximum.
 - A band that's given twice is reported twice. With no bands the result is empty, though the lookup is still asked.
 - A plan says which path it means by its position in the list given, from 0. A path or a band that's given twice makes its slots twice, so one is a backup of the other.
 - A plan's dates are UTC dates. A slot lies wholly on days of the range that have indices, and a stretch is cut off where an opening is. A free span counts wherever it falls in the range, even if its local date is outside it.

@@ -68,7 +68,7 @@ demo/main.stet is a longer program, which charts ten bands hour by hour. To buil
 |-|-|
 | `RadioPath(from, to)` | The great circle between two places, in degrees north and east. Add `:long` to go the long way round. It fails with `NoSingleRoute` if the ends are opposite, or are the same on the long route, to within 6 mm. |
 | `Band`, `hf_bands` | A name and one frequency from 1.4 to 30 MHz, both included, and a list of the ten bands from 160 m to 10 m. |
-| `Indices` | A UTC day's 10.7 cm solar flux, as a whole number from 1 to 998, and its planetary A index, from 0 to 400. |
+| `Indices` | A UTC day's 10.7 cm solar flux, as a whole number from 50 to 998, and its planetary A index, from 0 to 400. |
 | `search(path, first, last, bands, lookup)` | A `Forecast` for each band, with both dates included. It fails with `BackwardDates` if `last` is before `first`. |
 | `lookup` | Your function from a date to its `Indices`, or to none. It's asked once for each date, in order. It can read a table or a file, and if it fails, `search` fails in the same way. |
 | `forecast.days` | Each date, as `:missing` or as the openings that reach into it. An opening that runs past midnight is listed whole under each of its days. A closed day has an empty list. |
@@ -81,7 +81,7 @@ A number outside its type's range is a panic, so check those from a user or a fi
 
 The model doesn't cover bands such as 630 m and 6 m, so they're refused, and not shown as closed. A minute's limits may still be above 30 MHz. **Ground wave is left out,** so two places that are close enough for it may be in touch on a band that's shown as closed.
 
-The flux ends at 998 because some tables write 999.9 for a day with no reading. `SolarFlux.of` returns none for that, whether you round it up or down. Have your lookup return none too, and the day is shown as missing.
+The flux starts at 50 because the sun is never quieter than that, so a 15 is a mistake. It ends at 998 because some tables write 999.9 for a day with no reading, which is refused whether you round it up or down. `SolarFlux.of` returns none for both. Have your lookup return none too, and the day is shown as missing.
 
 A search of 11 years on ten bands, over the longest kind of path, takes about 3 seconds, or 5 if the path is still gaining its last hop.
 
@@ -281,8 +281,8 @@ Of a search:
 Of the model:
 - The optimum is 85% of the maximum, rounded down to a kilohertz.
 - `BandFrequency.of` accepts just the frequencies from 1.4 to 30 MHz. No `Band` holds any other, so no forecast or plan is made for one.
-- `SolarFlux.of` accepts just the numbers from 1 to 998. No `Indices` holds 999 or more, so no forecast is made from such a flux.
-- A flux under 64 converts to no sunspots, and any other to some. That the limits use that number is only tested.
+- `SolarFlux.of` accepts just the numbers from 50 to 998. No `Indices` holds any other, so no forecast or plan is made from one.
+- A flux from 50 to 63 converts to no sunspots, and any other to some. That the limits use that number is only tested.
 - A path is cut into enough hops for none to be longer than 3,500 km, and a caller can't change its length. That `distance_km` is its true length, and `hops()` its count of hops, is only tested.
 - A path is marked as still gaining a hop exactly when it has two or more, and is less than 500 km too long for one fewer. It has then gained the share that the model above gives. Blending the limits by that share is only tested.
 

@@ -85,7 +85,7 @@ pub fn search_any<E>(
 pub proof fn an_impossible_flux_is_no_reading(indices: Indices, number: Int) {
   claim indices.solar_flux >= 50
   claim indices.solar_flux < 999
-  claim SolarFlux.of(number) == if 1 <= number <= 998 { some(number) } else { none }
+  claim SolarFlux.of(number) == if 50 <= number <= 998 { some(number) } else { none }
 }
 
 // A search or a plan only takes a frequency as part of a `Band`, so none is made for any other.

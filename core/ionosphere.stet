@@ -15,7 +15,8 @@ pub type Megahertz = Decimal(3)
 
 // The 10.7 cm solar flux, in whole units as bulletins give it. It's usually from 65 to 300. Some
 // tables write 999.9 for a day with no reading, so the range leaves that out however it's rounded.
-pub type SolarFlux = Int where 1 <= it <= 998
+// The sun is never quiet enough for under 50, so that would be a mistake, such as a lost digit.
+pub type SolarFlux = Int where 50 <= it <= 998
 
 // The daily planetary A index, Ap, whose scale ends at 400. Under 8 is quiet, and 30 is a storm.
 pub type AIndex = Int where 0 <= it <= 400

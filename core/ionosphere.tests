@@ -76,8 +76,8 @@ fn noon_at_flux(solar_flux: SolarFlux) -> Limits {
   atlantic(Indices { ..quiet, solar_flux }, noon_mid_atlantic)
 }
 
-test "every flux under 64 counts as a spotless sun" {
-  expect noon_at_flux(each(1..63)) == noon_at_flux(63)
+test "every flux from 50 to 63 counts as a spotless sun" {
+  expect noon_at_flux(each(50..63)) == noon_at_flux(63)
   expect noon_at_flux(64).lowest > noon_at_flux(63).lowest
   expect noon_at_flux(64).maximum > noon_at_flux(63).maximum
 }
@@ -96,8 +96,9 @@ test "the marks that tables use for no reading aren't indices" {
   expect AIndex.of(-1) is none and AIndex.of(999) is none
 }
 
-test "the flux runs from 1 to 998, and the A index from 0 to 400" {
-  expect SolarFlux.of(1) == 1 and SolarFlux.of(998) == 998
+test "the flux runs from 50 to 998, and the A index from 0 to 400" {
+  expect SolarFlux.of(50) == 50 and SolarFlux.of(998) == 998
+  expect SolarFlux.of(each(1, 15, 49)) is none
   expect SolarFlux.of(each(999, 1000, 504_771_036_062_067, Int.max_value())) is none
   expect AIndex.of(0) == 0 and AIndex.of(400) == 400 and AIndex.of(401) is none
 }
@@ -115,7 +116,7 @@ test "any path, indices and minute have limits" (
 }
 
 test "the most extreme indices have limits" {
-  solar_flux: SolarFlux = each(1, 998)
+  solar_flux: SolarFlux = each(50, 998)
   path = RadioPath(london, new_york, each(Route.all))
   limits = limits_at(path, Indices { solar_flux, a_index: each(0, 400) }, utc("9999-12-31", 1439))
   expect limits.lowest >= 1.4 and limits.optimum > 0
@@ -276,7 +277,7 @@ test "the limits agree with a second calculation, round the clock on real paths"
   (from, to) = each((london, new_york), (new_york, sydney), (sydney, london))
   route = each(Route.all)
   indices =
-    each(quiet, Indices { solar_flux: 40, a_index: 0 }, Indices { solar_flux: 280, a_index: 90 })
+    each(quiet, Indices { solar_flux: 50, a_index: 0 }, Indices { solar_flux: 280, a_index: 90 })
   for minute in 0..24 * 60 by 7 {
     expect_plain_limits(from, to, route, indices, utc("2027-06-21", minute))
   }
@@ -294,7 +295,7 @@ fn far_end(from: Place, bearing: F64, km: F64) -> (Place, Route) {
 
 test "the limits agree with a second calculation, all through the gain of each hop" {
   indices =
-    each(quiet, Indices { solar_flux: 40, a_index: 0 }, Indices { solar_flux: 998, a_index: 90 })
+    each(quiet, Indices { solar_flux: 50, a_index: 0 }, Indices { solar_flux: 998, a_index: 90 })
   for n in 0..=11 {  // With n at 0, this shows that a path under 500 km isn't blended.
     for d in [-0.1, 0.1, 11.0, 250.0, 499.0, 499.9, 500.1, 501.0] {
       (to, route) = far_end(london, 290.0, (3500.0 * F64(n) + d).abs())
@@ -373,7 +374,7 @@ test "100 m more never moves a limit by over 0.1 MHz, as any hop is gained" (
 }
 
 test "100 m more never moves a limit by over 0.1 MHz, from the shortest path to the longest" {
-  indices = Indices { solar_flux: each(1, 998), a_index: each(0, 400) }
+  indices = Indices { solar_flux: each(50, 998), a_index: each(0, 400) }
   at = utc("2027-06-21", each(0, 12 * 60))
   for km in 0..=40_030 by 10 {
     expect step_in_100_m(london, 340.0, F64(km), indices, at) <= 0.1

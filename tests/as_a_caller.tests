@@ -54,7 +54,7 @@ test "a caller can catch each refusal by its name, and print it" {
 test "a caller can check numbers from outside without a panic" {
   expect Latitude.of(90.0) is not none and Latitude.of(91.0) is none
   expect Longitude.of(180.0) is not none and Longitude.of(181.0) is none
-  expect SolarFlux.of(1) is not none and SolarFlux.of(0) is none
+  expect SolarFlux.of(50) is not none and SolarFlux.of(49) is none
   expect SolarFlux.of(998) is not none and SolarFlux.of(999) is none
   expect AIndex.of(0) is not none and AIndex.of(401) is none
 }
@@ -63,11 +63,12 @@ fn unchecked(solar_flux: Int, a_index: Int) -> Indices {
   tasks.isolated(() => Indices { solar_flux, a_index })
 }
 
-test "making indices from a flux of 999 is a panic, as it is from an A index of 401" {
+test "making indices from a flux under 50 or over 998 is a panic, as from an A index of 401" {
   expect unchecked(998, 400) == Indices { solar_flux: 998, a_index: 400 }
+  expect unchecked(50, 0) == Indices { solar_flux: 50, a_index: 0 }
 
   sim.allow_panics(1)
-  (solar_flux, a_index) = each((999, 5), (1000, 5), (0, 5), (150, 401))
+  (solar_flux, a_index) = each((999, 5), (1000, 5), (0, 5), (1, 5), (15, 5), (49, 5), (150, 401))
   expect unchecked(solar_flux, a_index) fails tasks.StopReport { reason: :panic, .. }
 }
 
@@ -149,4 +150,9 @@ test "a band at either end of the range can open" {
 
   midsummer = Date { year: 2027, month: 6, day: 21 }
   expect openings_on(midsummer, Indices { solar_flux: 203, a_index: 0 }, 30) == ["13:56 to 18:17"]
+}
+
+test "the lowest fluxes give the forecast of a spotless sun" {
+  spotless = Indices { solar_flux: each(50, 63), a_index: 7 }
+  expect openings_on(first, spotless, 10.12) == ["12:17 to 19:57"]
 }
