@@ -1,7 +1,7 @@
 # Notes
 
 ## Open questions about the spec
-- What should a local day show when only some of its minutes are known? A UTC day is either missing or wholly known, but with any offset other than 0, a local day at an end of the range or beside a missing day is neither. Calling it missing would hide its openings (rule 13), and a plain list would show its unknown minutes as closed (rule 5). So for now it's a third kind of day, `:partial`, with its openings, the minutes that aren't known, and why.
+None.
 
 ## Rules that must always hold
 1. A band is shown open in a minute only if its frequency is at or above that minute's lowest frequency, and at or below its optimum.
@@ -36,6 +36,7 @@
 - A plan's dates are UTC dates. A slot lies wholly on days of the range that have indices, and a stretch is cut off where an opening is. A free span counts wherever it falls in the range, even if its local date is outside it.
 - A free span whose first and last minutes are the same is one minute long. One whose last is just before its first is 24 hours long.
 - A band that's exactly at the lowest or the optimum is open, with a margin of 0, and can be suggested.
+- A local day of which only some minutes are known is `:partial`. It has its openings, the minutes that aren't known, and why.
 - A local day is missing if none of its minutes is known, even if some of them are outside the range. It's only closed if all of them are known.
 - A local opening keeps its UTC opening, so the caller can still ask whether it was cut off. It's only ever cut off at midnight UTC.
 - Listing by local days fails if any minute of the range has a local date beyond the calendar, even on a missing day.
