@@ -56,6 +56,9 @@ pub fn plan<E>(
   request: Request,
   lookup: readonly fn(Date) -> Indices? fails E,
 ) -> Plan fails BackwardDates | E {
+  spec answers = first.through(last).map(date => Reading { date, indices: lookup(date) })
+  spec whole = Given { paths, readings: answers, bands, pair, request }
+
   claim succeeds == (first <= last and every date in first.through(last) { lookup(date) returns _ })
 
   // The missing dates are just those of the range that the lookup has nothing for, in order.
@@ -69,17 +72,12 @@ pub fn plan<E>(
   }
 
   // Each suggestion is the best slot left, and there are fewer than were wanted only if none is.
-  claim if succeeds {
-    readings = first.through(last).map(date => Reading { date, indices: lookup(date) })
-    given = Given { paths, readings, bands, pair, request }
-    result.suggestions == suggest(given) and given.are_the_best(result.suggestions)
-  }
+  claim if succeeds { result.suggestions == suggest(whole) }
+  claim if succeeds { whole.are_the_best(result.suggestions) }
 
   // Nobody is sent to a minute when an operator is busy, or that a search wouldn't show as open.
   claim if succeeds {
-    readings = first.through(last).map(date => Reading { date, indices: lookup(date) })
-    given = Given { paths, readings, bands, pair, request }
-    every found in result.suggestions { given.can_use_all_of(found) }
+    every found in result.suggestions { whole.can_use_all_of(found) }
   }
 
   // The lookup is asked once for each date, in order.
@@ -99,11 +97,12 @@ pub fn plan<E>(
     }
   }
 
-  prove identical(readings, first.through(last)
-    .map(date => Reading { date, indices: lookup(date) }))
+  prove identical(readings, answers)
 
   missing = missing_of(readings)
   given = Given { paths, readings, bands, pair, request }
+  prove identical(given, whole)
+
   suggestions = suggest(given)
   prove given.are_the_best(suggestions)
 
