@@ -100,6 +100,19 @@ pub fn plan<E>(
   prove identical(readings, answers)
 
   missing = missing_of(readings)
+
+  // These two halves are quicker to prove apart.
+  prove every date in missing { first <= date <= last and lookup(date) is none } by {
+    prove readings.has(Reading { date, indices: none })
+    prove first <= date <= last
+  }
+
+  prove every date: Date {
+    if first <= date <= last and lookup(date) is none { missing.has(date) }
+  } by {
+    prove readings[time.days_between(first, date)] == Reading { date, indices: none }
+  }
+
   given = Given { paths, readings, bands, pair, request }
   prove identical(given, whole)
 
