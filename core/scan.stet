@@ -45,16 +45,8 @@ pub proof fn trim_alike(a: [Reading], all_a: [Reading], b: [Reading], all_b: [Re
 
   claim a == b
 
-  prove have_the_same_indices(a, b)
-
-  if not a.is_empty() { prove b.has(a[0]) and b.has(a[a.size - 1]) }
-  if not b.is_empty() { prove a.has(b[0]) and a.has(b[b.size - 1]) }
   prove a.size == b.size
   prove every i in 0..a.size { a[i].date == b[i].date }
-  prove every i in 0..a.size { a[i] == b[i] } by {
-    prove a[i].indices is none or b.has(a[i])
-    prove b[i].indices is none or a.has(b[i])
-  }
 }
 
 // The rule for when a frequency is open, on a day that has these indices.

@@ -90,6 +90,8 @@ pub fn choose(scores: Scores, minutes: Size, request: Request) -> List<Slot> {
     if left[start] == unusable { break }
 
     slot = best_slot_from(scores, start, request.length)
+
+    // It's the best slot from the earliest of the best starts that are left.
     prove slot.is_best_left(scores, chosen, request)
     chosen.push(slot)
     rule_out(edit left, start, request)

@@ -227,8 +227,5 @@ internal proof fn missing_days_change_nothing(a: Given, b: Given) {
 
   claim suggest(a) == suggest(b)
 
-  unfold a.trimmed().is_trimmed_from(a)
-  unfold b.trimmed().is_trimmed_from(b)
   scan.trim_alike(a.trimmed().readings, a.readings, b.trimmed().readings, b.readings)
-  prove identical(a.trimmed(), b.trimmed())
 }
