@@ -3,7 +3,8 @@
 # package's claims again, for just the code that it calls, and without proofs/found/. So the
 # package's own proofs can pass while a caller's don't, and this releases real callers to find out.
 #
-# It stops after the quick ones unless it's given the word "all", as by slow/release_callers.sh.
+# It releases two searches, unless it's given the word "plan" or "all". test/release_planner.sh and
+# slow/release_callers.sh give those.
 set -eu
 
 package=$PWD
@@ -11,10 +12,10 @@ folder=$(mktemp -d)
 trap 'rm -rf "$folder"' EXIT
 
 # `stet add` takes over a minute to check the package's `must` line, as the gate has just done. So
-# the quick ones add a copy without that line, which leaves a caller the same claims to prove.
-scope=${1:-quick}
+# the gate's callers add a copy without that line, which leaves them the same claims to prove.
+scope=${1:-search}
 added=$package
-if [ "$scope" = quick ]; then
+if [ "$scope" != all ]; then
   added=$folder/copy
   mkdir -p "$added/core" "$added/proofs"
   for file in *.stet core/*.stet proofs/*.stet; do sed '/^must /d' "$file" > "$added/$file"; done
@@ -95,10 +96,15 @@ END
   releases
 }
 
+if [ "$scope" = plan ]; then
+  releases_example 3
+  exit 0
+fi
+
 releases_example 1
 releases_call no_bands 'bandwindow.search(path, today, today, [], _ => none).size' 0
 
-if [ "$scope" = quick ]; then exit 0; fi
+if [ "$scope" = search ]; then exit 0; fi
 
 # The rest of README.md's programs, however many it has, and one that does the work of them all.
 examples=$(grep -c '^```stet$' "$package/README.md")
