@@ -72,12 +72,14 @@ pub fn plan<E>(
   }
 
   // Each suggestion is the best slot left, and there are fewer than were wanted only if none is.
-  claim if succeeds { result.suggestions == suggest(whole) }
-  claim if succeeds { whole.are_the_best(result.suggestions) }
+  claim if succeeds { result.suggestions == suggest(whole.trimmed()) }
+  claim if succeeds { whole.are_the_best(result.suggestions) } by { trimming_loses_nothing(whole) }
 
   // Nobody is sent to a minute when an operator is busy, or that a search wouldn't show as open.
   claim if succeeds {
     every found in result.suggestions { whole.can_use_all_of(found) }
+  } by {
+    trimming_loses_nothing(whole)
   }
 
   // The lookup is asked once for each date, in order.
@@ -116,10 +118,8 @@ pub fn plan<E>(
   given = Given { paths, readings, bands, pair, request }
   prove identical(given, whole)
 
-  suggestions = suggest(given)
-  prove given.are_the_best(suggestions)
-
-  Plan { suggestions, missing }
+  // Scores take a byte for each path, band and minute, so each end's missing days are left out.
+  Plan { suggestions: suggest(given.trimmed()), missing }
 }
 
 fn missing_of(readings: [Reading]) -> List<Date> {
@@ -146,7 +146,7 @@ internal data Given {
 }
 
 // The same, from the first day that has indices to the last.
-fn Given.trimmed(self) -> Given {
+internal fn Given.trimmed(self) -> Given {
   proved require scan.are_consecutive(@readings)
 
   claim result.is_trimmed_from(self)
@@ -162,29 +162,7 @@ fn Given.scores(self) -> Scores {
   margins.scores_of(@paths, @readings, @bands.map(band => band.frequency), @pair)
 }
 
-// Scores take a byte for each path, band and minute, so the missing days at each end are left out.
 internal fn suggest(given: Given) -> List<Suggestion> {
-  proved require scan.are_consecutive(given.readings)
-
-  claim never panics except [ionosphere.to_megahertz, margins.score_of]
-  claim terminates
-
-  claim result == suggest_by_scores(given.trimmed())
-  claim given.are_the_best(result)
-  claim every found in result { given.can_use_all_of(found) }
-
-  trimmed = given.trimmed()
-  suggestions = suggest_by_scores(trimmed)
-
-  proof trimming_keeps_the_best(given, trimmed, suggestions)
-  prove every found in suggestions { given.can_use_all_of(found) } by {
-    trimming_keeps_it_usable(given, trimmed, found)
-  }
-
-  suggestions
-}
-
-fn suggest_by_scores(given: Given) -> List<Suggestion> {
   proved require scan.are_consecutive(given.readings)
 
   claim never panics except [ionosphere.to_megahertz, margins.score_of]

@@ -129,7 +129,8 @@ pub fn plan_table(
 
   claim if succeeds {
     readings = readings_in(solar, first, last)
-    result.suggestions == bandwindow.suggest(Given { paths, readings, bands, pair, request })
+    result.suggestions
+      == bandwindow.suggest(Given { paths, readings, bands, pair, request }.trimmed())
   }
 
   bandwindow.plan(paths, first, last, bands, pair, request, date => look_up(solar, date))

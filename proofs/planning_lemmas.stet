@@ -219,13 +219,30 @@ proof fn trimming_keeps_it_usable(whole: Given, trimmed: Given, found: Suggestio
   claim whole.can_use_all_of(found)
 }
 
+// What `suggest` finds in the trimmed range keeps the rules of the whole one.
+proof fn trimming_loses_nothing(whole: Given) {
+  require scan.are_consecutive(whole.readings)
+
+  claim if suggest(whole.trimmed()) returns suggestions {
+    whole.are_the_best(suggestions) and every found in suggestions { whole.can_use_all_of(found) }
+  }
+
+  trimmed = whole.trimmed()
+  if suggest(trimmed) returns suggestions {
+    trimming_keeps_the_best(whole, trimmed, suggestions)
+    prove every found in suggestions { whole.can_use_all_of(found) } by {
+      trimming_keeps_it_usable(whole, trimmed, found)
+    }
+  }
+}
+
 // The suggestions only depend on the days that have indices.
 internal proof fn missing_days_change_nothing(a: Given, b: Given) {
   require scan.are_consecutive(a.readings), scan.are_consecutive(b.readings)
   require identical(a, Given { ..b, readings: a.readings })
   require scan.have_the_same_indices(a.readings, b.readings)
 
-  claim suggest(a) == suggest(b)
+  claim suggest(a.trimmed()) == suggest(b.trimmed())
 
   scan.trim_alike(a.trimmed().readings, a.readings, b.trimmed().readings, b.readings)
 }
