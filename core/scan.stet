@@ -46,7 +46,6 @@ pub proof fn trim_alike(a: [Reading], all_a: [Reading], b: [Reading], all_b: [Re
   claim a == b
 
   prove a.size == b.size
-  prove every i in 0..a.size { a[i].date == b[i].date }
 }
 
 // The rule for when a frequency is open, on a day that has these indices.
