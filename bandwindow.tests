@@ -88,6 +88,34 @@ test "an opening that a storm ends at midnight isn't cut off" {
   expect cut_ends(forecast) == [(true, false), (false, false), (false, false), (false, true)]
 }
 
+test "across the date line, only the openings at the ends of the range are cut off" {
+  path =
+    RadioPath(Place { latitude: 0.0, longitude: 170.0 }, Place { latitude: 0.0, longitude: -170.0 })
+  fifteen = Band { name: "15 m", frequency: 21.1 }
+  indices = Indices { solar_flux: 150, a_index: 7 }
+  forecast = search(path, day("2027-03-20"), day("2027-03-21"), [fifteen], _ => indices)[0]
+
+  expect path.hops() == 1
+  expect forecast.openings.map(opening => "{opening}") == [
+    "2027-03-20 00:00 to 2027-03-20 06:01",
+    "2027-03-20 21:14 to 2027-03-21 06:00",
+    "2027-03-21 21:14 to 2027-03-21 23:59",
+  ]
+
+  expect cut_ends(forecast) == [(true, false), (false, false), (false, true)]
+}
+
+test "under the midnight sun, a missing day cuts one opening into two whole days" {
+  path = RadioPath(Place { latitude: 90.0, longitude: 0.0 }, london)
+  forecast = search(path, day("2027-06-20"), day("2027-06-22"), [twenty], date => {
+    if date == day("2027-06-21") { none } else { Indices { solar_flux: 150, a_index: 7 } }
+  })[0]
+
+  expect forecast.openings.map(opening => (opening.first, opening.minutes()))
+    == [(utc("2027-06-20", 0), 1440), (utc("2027-06-22", 0), 1440)]
+  expect cut_ends(forecast) == [(true, true), (true, true)]
+}
+
 test "a lookup with nothing in it leaves every day missing" {
   forecast = search(atlantic(), day("2027-01-07"), day("2027-01-08"), [twenty], _ => none)[0]
   expect forecast.openings.is_empty()

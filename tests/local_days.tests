@@ -177,3 +177,16 @@ test "README.md's example finds the days that it shows" {
       Unknown { first: 1140, last: 1439, reason: :not_searched },
     )
 }
+
+test "one known UTC day between missing ones is two partial days in Kathmandu" {
+  kathmandu = Place { latitude: 27.717, longitude: 85.324 }
+  forecast = forecast_at(7.1, kathmandu, last: january(9), missing: [january(7), january(9)])
+  days = forecast.local_days(345)
+  expect dates(days) == january(7).through(january(10))
+  expect days[0].outlook is :missing and days[3].outlook is :missing
+
+  morning: Text = "2027-01-08 05:45 to 2027-01-08 10:28"
+  night: Text = "2027-01-08 17:46 to 2027-01-09 05:44"
+  expect partial(days[1]) == ([morning, night], Unknown { first: 0, last: 344, reason: :missing })
+  expect partial(days[2]) == ([night], Unknown { first: 345, last: 1439, reason: :missing })
+}

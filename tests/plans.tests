@@ -308,3 +308,63 @@ test "README.md's plan has the suggestions that it shows" {
     == [("30 m", 0, 20), ("17 m", 0, 11)]
   expect found.missing == [january(10)]
 }
+
+// The second operator is always free, and five suggestions are wanted.
+fn plan_for(
+  operator: Operator,
+  first: Date,
+  last: Date,
+  frequencies: [Megahertz],
+  length: ContactMinutes,
+  gap: GapMinutes = 0,
+  missing: [Date] = [],
+) -> Plan {
+  bandwindow.plan(
+    [atlantic()],
+    first,
+    last,
+    bands_at(frequencies),
+    [operator, daily(0, 0, 2359)],
+    Request { length, gap, wanted: 5 },
+    date => if missing.has(date) { none } else { quiet },
+  )
+}
+
+test "a slot that runs over the midnight where a range is split is in neither half" {
+  late = Operator { offset: 0, free: [span(:saturday, 2330, 29)] }
+  saturday = Date { year: 2027, month: 3, day: 13 }
+  sunday = Date { ..saturday, day: 14 }
+  expect plan_for(late, saturday, sunday, [3.6], 60).suggestions.map(slot_text)
+    == ["2027-03-13 23:30 to 2027-03-14 00:29, path 0, 3.6 MHz, margin 61"]
+
+  half = each(saturday, sunday)
+  expect plan_for(late, half, half, [3.6], 60).suggestions.is_empty()
+}
+
+test "the gap counts the minutes of a missing day" {
+  missing = [january(7), january(9), january(11)]
+  both: List<Text> = [
+    "2027-01-08 22:00 to 2027-01-08 22:29, path 0, 3.6 MHz, margin 61",
+    "2027-01-10 22:00 to 2027-01-10 22:29, path 0, 3.6 MHz, margin 61",
+  ]
+
+  (gap, count) = each((2850, 2), (2851, 1))
+  found = plan_for(daily(0, 2200, 2229), january(7), january(11), [3.6], 30, gap, missing)
+  expect found.suggestions.map(slot_text) == both[..count]
+  expect found.missing == missing
+}
+
+test "a band that's exactly at the lowest can be suggested, for the whole of its stretch" {
+  always = daily(0, 0, 2359)
+  [only] = plan_for(always, january(7), january(7), [1.4], 540).suggestions else panic("one fits")
+  expect slot_text(only) == "2027-01-07 00:00 to 2027-01-07 08:59, path 0, 1.4 MHz, margin 0"
+  expect "{only.stretch}" == "2027-01-07 00:00 to 2027-01-07 08:59"
+  expect plan_for(always, january(7), january(7), [1.4], 541).suggestions.is_empty()
+}
+
+test "a band that's given twice is a backup twice" {
+  found = plan_for(daily(0, 2200, 2229), january(8), january(8), [7.1, 3.6, 7.1], 30)
+  [only] = found.suggestions else panic("one fits")
+  expect slot_text(only) == "2027-01-08 22:00 to 2027-01-08 22:29, path 0, 3.6 MHz, margin 61"
+  expect backup_texts(only) == ["path 0, 7.1 MHz, margin 47", "path 0, 7.1 MHz, margin 47"]
+}
