@@ -1,13 +1,10 @@
 import io
 import system { FakeDisk, FakeLog }
-import ./core/helpers { day, london, new_york, utc }
+import /tests/fixtures { Kilohertz, Unreadable, atlantic, day, london, quiet, quieter, utc }
 
-const quiet = Indices { solar_flux: 150, a_index: 5 }
 const eighty = Band { name: "80 m", frequency: 3.6 }
 const twenty = Band { name: "20 m", frequency: 14.1 }
 const ten = Band { name: "10 m", frequency: 28.2 }
-
-fn atlantic() -> RadioPath { RadioPath(london, new_york) }
 
 fn listed(reported: Day) -> List<Opening> {
   :openings(found) = reported.outlook else panic("that day has indices")
@@ -15,7 +12,7 @@ fn listed(reported: Day) -> List<Opening> {
 }
 
 test "a night's opening is listed whole under both of its days" {
-  forecast = search(atlantic(), day("2027-12-31"), day("2028-01-01"), [eighty], _ => quiet)[0]
+  forecast = search(atlantic(), day("2027-12-31"), day("2028-01-01"), [eighty], _ => quieter)[0]
   [dawn, night, dusk] = forecast.openings else panic("two days have parts of three nights")
   expect night.first.date == day("2027-12-31") and night.last.date == day("2028-01-01")
   expect listed(forecast.days[0]) == [dawn, night] and listed(forecast.days[1]) == [night, dusk]
@@ -25,7 +22,7 @@ test "London to Cairo, 11 km over a single hop, opens on 15 m and 12 m" {
   path = RadioPath(london, Place { latitude: 30.044, longitude: 31.236 })
   date = day("2027-03-21")
   bands = [Band { name: "15 m", frequency: 21.1 }, Band { name: "12 m", frequency: 24.92 }]
-  found = search(path, date, date, bands, _ => Indices { solar_flux: 150, a_index: 7 })
+  found = search(path, date, date, bands, _ => quiet)
   expect found.map(forecast => forecast.openings.map(opening => "{opening}"))
     == [["2027-03-21 07:15 to 2027-03-21 17:35"], ["2027-03-21 09:50 to 2027-03-21 15:01"]]
   expect path.hops() == 2
@@ -33,14 +30,14 @@ test "London to Cairo, 11 km over a single hop, opens on 15 m and 12 m" {
 
 test "a band that never closes has one opening, which every day lists" {
   thirty = Band { name: "30 m", frequency: 10.1 }
-  forecast = search(atlantic(), day("2027-01-07"), day("2027-01-10"), [thirty], _ => quiet)[0]
+  forecast = search(atlantic(), day("2027-01-07"), day("2027-01-10"), [thirty], _ => quieter)[0]
   expect forecast.openings
     == [Opening { first: utc("2027-01-07", 0), last: utc("2027-01-10", 1439) }]
   expect forecast.days.size == 4 and forecast.days.all(each => listed(each) == forecast.openings)
 }
 
 test "a missing day is told apart from a closed one, and isn't filled in from its neighbors" {
-  known = Map.of_pairs([(day("2027-01-07"), quiet), (day("2027-01-09"), quiet)])
+  known = Map.of_pairs([(day("2027-01-07"), quieter), (day("2027-01-09"), quieter)])
   [closed, open] = search(
     atlantic(),
     day("2027-01-07"),
@@ -63,7 +60,7 @@ fn cut_ends(forecast: Forecast) -> List<(Bool, Bool)> {
 
 test "an opening is cut off by either end of the range, and by a missing day" {
   forecast = search(atlantic(), day("2027-01-07"), day("2027-01-10"), [eighty], date => {
-    if date == day("2027-01-09") { none } else { quiet }
+    if date == day("2027-01-09") { none } else { quieter }
   })[0]
 
   expect cut_ends(forecast)
@@ -72,14 +69,14 @@ test "an opening is cut off by either end of the range, and by a missing day" {
 
 test "an opening isn't cut off if even one minute lies between it and the end of the data" {
   date = day("2027-01-07")
-  forecast = search(atlantic(), date, date, [eighty], _ => quiet)[0]
+  forecast = search(atlantic(), date, date, [eighty], _ => quieter)[0]
   opening = Opening { first: UtcMinute { date, minute: 1 }, last: UtcMinute { date, minute: 1438 } }
   expect not forecast.may_start_earlier(opening) and not forecast.may_end_later(opening)
 }
 
 test "an opening that a storm ends at midnight isn't cut off" {
   forecast = search(atlantic(), day("2027-01-07"), day("2027-01-09"), [eighty], date => {
-    if date == day("2027-01-08") { Indices { ..quiet, a_index: 400 } } else { quiet }
+    if date == day("2027-01-08") { Indices { ..quieter, a_index: 400 } } else { quieter }
   })[0]
 
   expect listed(forecast.days[1]).is_empty()
@@ -92,8 +89,7 @@ test "across the date line, only the openings at the ends of the range are cut o
   path =
     RadioPath(Place { latitude: 0.0, longitude: 170.0 }, Place { latitude: 0.0, longitude: -170.0 })
   fifteen = Band { name: "15 m", frequency: 21.1 }
-  indices = Indices { solar_flux: 150, a_index: 7 }
-  forecast = search(path, day("2027-03-20"), day("2027-03-21"), [fifteen], _ => indices)[0]
+  forecast = search(path, day("2027-03-20"), day("2027-03-21"), [fifteen], _ => quiet)[0]
 
   expect path.hops() == 1
   expect forecast.openings.map(opening => "{opening}") == [
@@ -108,7 +104,7 @@ test "across the date line, only the openings at the ends of the range are cut o
 test "under the midnight sun, a missing day cuts one opening into two whole days" {
   path = RadioPath(Place { latitude: 90.0, longitude: 0.0 }, london)
   forecast = search(path, day("2027-06-20"), day("2027-06-22"), [twenty], date => {
-    if date == day("2027-06-21") { none } else { Indices { solar_flux: 150, a_index: 7 } }
+    if date == day("2027-06-21") { none } else { quiet }
   })[0]
 
   expect forecast.openings.map(opening => (opening.first, opening.minutes()))
@@ -124,14 +120,14 @@ test "a lookup with nothing in it leaves every day missing" {
 
 test "bands come back in the order given, with repeats" {
   bands = [twenty, eighty, twenty]
-  found = search(atlantic(), day("2027-01-07"), day("2027-01-07"), bands, _ => quiet)
+  found = search(atlantic(), day("2027-01-07"), day("2027-01-07"), bands, _ => quieter)
   expect found.map(forecast => forecast.band) == bands and found[0] == found[2]
-  expect search(atlantic(), day("2027-01-07"), day("2027-01-07"), [], _ => quiet).is_empty()
+  expect search(atlantic(), day("2027-01-07"), day("2027-01-07"), [], _ => quieter).is_empty()
 }
 
 test "the calendar's first and last days can be searched" {
   date = day(each("0000-01-01", "9999-12-31"))
-  forecast = search(atlantic(), date, date, [eighty], _ => quiet)[0]
+  forecast = search(atlantic(), date, date, [eighty], _ => quieter)[0]
   expect forecast.days.size == 1 and listed(forecast.days[0]).size == 2
   expect cut_ends(forecast) == [(true, false), (false, true)]
 }
@@ -139,7 +135,7 @@ test "the calendar's first and last days can be searched" {
 test "dates in the wrong order are refused" {
   first = day("2027-01-08")
   last = day("2027-01-07")
-  expect search(atlantic(), first, last, [twenty], _ => quiet) fails BackwardDates { first, last }
+  expect search(atlantic(), first, last, [twenty], _ => quieter) fails BackwardDates { first, last }
 
   refusal = BackwardDates { first, last }
   expect "{refusal}" == "the last date, 2027-01-07, is before the first, 2027-01-08"
@@ -150,7 +146,7 @@ test "the lookup is asked once for each date, in order, however many bands there
   bands = [eighty, twenty][..each(0..=2)]
   _ = search(atlantic(), day("2027-02-27"), day("2027-03-01"), bands, date => {
     Log.line("{date.month}/{date.day}")
-    quiet
+    quieter
   })
 
   expect Log.lines == ["2/27", "2/28", "3/1"]
@@ -190,20 +186,18 @@ test "each of the usual bands is inside its amateur allocation" {
 test "the limits explain why 20 m opens and closes when it does" {
   date = day("2027-01-07")
   [opening] =
-    search(atlantic(), date, date, [twenty], _ => quiet)[0].openings else panic("it opens once")
+    search(atlantic(), date, date, [twenty], _ => quieter)[0].openings else panic("it opens once")
   before = UtcMinute { date, minute: opening.first.minute - 1 }
   after = UtcMinute { date, minute: opening.last.minute + 1 }
-  expect limits_at(atlantic(), quiet, each(opening.first, opening.last)).optimum >= 14.1
-  expect limits_at(atlantic(), quiet, each(before, after)).optimum < 14.1
+  expect limits_at(atlantic(), quieter, each(opening.first, opening.last)).optimum >= 14.1
+  expect limits_at(atlantic(), quieter, each(before, after)).optimum < 14.1
 }
-
-data Unreadable { date: Date }
 
 test "a lookup's failure is passed on, and isn't taken for a missing day" {
   broken = day("2027-01-08")
   expect search(atlantic(), day("2027-01-07"), day("2027-01-09"), [twenty], date => {
     if date == broken { fail Unreadable { date } }
-    quiet
+    quieter
   }) fails Unreadable { date: broken }
 }
 
@@ -217,7 +211,7 @@ test "no date is asked for again, and none after a failure" (answers: FewAnswers
   _ = search(atlantic(), first, last, [twenty], date => {
     Log.line("{date.day}")
     match answers[date.day - 1] {
-      :found => quiet
+      :found => quieter
       :missing => none
       :broken => fail Unreadable { date }
     }
@@ -239,14 +233,13 @@ test "a lookup can read its table from files"
     Indices { solar_flux: flux.to_int() else fail Unreadable { date }, a_index: 5 }
   })
 
-  known = Map.of_pairs([(first, quiet)])
+  known = Map.of_pairs([(first, quieter)])
   expect from_files == search(atlantic(), first, last, hf_bands, date => known.get(date))
 }
 
 // Generated numbers are rarely typical, so these keep to values at which bands open and close.
 data Weather { flux_above_minimum: u8, a_index: u8 }
 type FewDays = List<Weather?> where 1 <= it.size <= 4
-type Kilohertz = Int where 1400 <= it <= 30_000
 
 // This marks each minute by the spec's words, and only then looks for where the runs start and end.
 fn plain_openings(

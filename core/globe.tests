@@ -1,4 +1,4 @@
-import ./helpers { london, new_york, sydney }
+import /tests/fixtures { london, new_york, sydney }
 
 fn on_equator(longitude: Longitude) -> Place { Place { latitude: 0.0, longitude } }
 

@@ -1,22 +1,21 @@
 import math { pi }
 import time
 import ./globe { Place, Route }
-import ./helpers { day, london, new_york, sydney, utc }
+import /tests/fixtures { atlantic, day, london, new_york, quiet, quieter, sydney, utc }
 
-const quiet = Indices { solar_flux: 150, a_index: 5 }
 const equinox = "2027-03-20"
 const noon_mid_atlantic = 14 * 60 + 30
 const night_mid_atlantic = 4 * 60
 
-fn atlantic(indices: Indices, minute: Int) -> Limits {
-  limits_at(RadioPath(london, new_york), indices, utc(equinox, minute))
+fn atlantic_limits(indices: Indices, minute: Int) -> Limits {
+  limits_at(atlantic(), indices, utc(equinox, minute))
 }
 
 // These were worked out separately, with bearings and hour angles in place of vectors.
 test "the limits match values worked out by spherical trigonometry" {
-  expect atlantic(quiet, noon_mid_atlantic)
+  expect atlantic_limits(quieter, noon_mid_atlantic)
     == Limits { lowest: 11.856, optimum: 22.827, maximum: 26.856 }
-  expect atlantic(Indices { solar_flux: 70, a_index: 60 }, night_mid_atlantic)
+  expect atlantic_limits(Indices { solar_flux: 70, a_index: 60 }, night_mid_atlantic)
     == Limits { lowest: 4.387, optimum: 6.006, maximum: 7.066 }
 
   long_way = RadioPath(london, sydney, :long)
@@ -28,12 +27,10 @@ test "the limits match values worked out by spherical trigonometry" {
     == Limits { lowest: 3.454, optimum: 6.863, maximum: 8.075 }
 }
 
-const march = Indices { solar_flux: 150, a_index: 7 }
-
 fn noon_on_equator(longitude: F64, route: Route = :short) -> Limits {
   path =
     RadioPath(Place { latitude: 0.0, longitude: 0.0 }, Place { latitude: 0.0, longitude }, route)
-  limits_at(path, march, utc("2027-03-21", 12 * 60))
+  limits_at(path, quiet, utc("2027-03-21", 12 * 60))
 }
 
 test "a path gains its second hop gradually, from 3,500 km to 4,000" {
@@ -46,7 +43,7 @@ test "a path gains its second hop gradually, from 3,500 km to 4,000" {
 test "a path gains its later hops gradually too, by either route" {
   to_topeka = RadioPath(london, Place { latitude: 39.05, longitude: -95.68 })
   expect to_topeka.distance_km.is_near(7059.98, 0.005) and to_topeka.hops() == 3
-  expect limits_at(to_topeka, march, utc("2027-03-21", 18 * 60))
+  expect limits_at(to_topeka, quiet, utc("2027-03-21", 18 * 60))
     == Limits { lowest: 11.4, optimum: 22.751, maximum: 26.767 }
 
   expect noon_on_equator(12.0, :long) == Limits { lowest: 22.308, optimum: 11.324, maximum: 13.323 }
@@ -56,24 +53,27 @@ test "a blend of two lowests of 1.4 MHz isn't rounded up to 1.401" {
   from = Place { latitude: 0.0, longitude: 0.0 }
   for km in 3501..4000 {
     (to, route) = far_end(from, 90.0, F64(km))
-    expect limits_at(RadioPath(from, to, route), march, utc("2027-03-21", 0)).lowest == 1.4
+    expect limits_at(RadioPath(from, to, route), quiet, utc("2027-03-21", 0)).lowest == 1.4
   }
 }
 
 test "the Atlantic carries 20 m by day and 80 m by night" {
-  by_day = atlantic(quiet, noon_mid_atlantic)
-  by_night = atlantic(quiet, night_mid_atlantic)
+  by_day = atlantic_limits(quieter, noon_mid_atlantic)
+  by_night = atlantic_limits(quieter, night_mid_atlantic)
   expect 3.6 < by_day.lowest < 14.1 < by_day.optimum
   expect by_night.lowest < 3.6 < by_night.optimum < 14.1
 }
 
 test "a severe storm closes the Atlantic" {
-  limits = atlantic(Indices { ..quiet, a_index: 400 }, each(noon_mid_atlantic, night_mid_atlantic))
+  limits = atlantic_limits(
+    Indices { ..quieter, a_index: 400 },
+    each(noon_mid_atlantic, night_mid_atlantic),
+  )
   expect limits.lowest > limits.optimum
 }
 
 fn noon_at_flux(solar_flux: SolarFlux) -> Limits {
-  atlantic(Indices { ..quiet, solar_flux }, noon_mid_atlantic)
+  atlantic_limits(Indices { ..quieter, solar_flux }, noon_mid_atlantic)
 }
 
 test "every flux from 50 to 63 counts as a spotless sun" {
@@ -277,7 +277,7 @@ test "the limits agree with a second calculation, round the clock on real paths"
   (from, to) = each((london, new_york), (new_york, sydney), (sydney, london))
   route = each(Route.all)
   indices =
-    each(quiet, Indices { solar_flux: 50, a_index: 0 }, Indices { solar_flux: 280, a_index: 90 })
+    each(quieter, Indices { solar_flux: 50, a_index: 0 }, Indices { solar_flux: 280, a_index: 90 })
   for minute in 0..24 * 60 by 7 {
     expect_plain_limits(from, to, route, indices, utc("2027-06-21", minute))
   }
@@ -295,7 +295,7 @@ fn far_end(from: Place, bearing: F64, km: F64) -> (Place, Route) {
 
 test "the limits agree with a second calculation, all through the gain of each hop" {
   indices =
-    each(quiet, Indices { solar_flux: 50, a_index: 0 }, Indices { solar_flux: 998, a_index: 90 })
+    each(quieter, Indices { solar_flux: 50, a_index: 0 }, Indices { solar_flux: 998, a_index: 90 })
   for n in 0..=11 {  // With n at 0, this shows that a path under 500 km isn't blended.
     for d in [-0.1, 0.1, 11.0, 250.0, 499.0, 499.9, 500.1, 501.0] {
       (to, route) = far_end(london, 290.0, (3500.0 * F64(n) + d).abs())

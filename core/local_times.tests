@@ -1,4 +1,4 @@
-import ./helpers { utc }
+import /tests/fixtures { utc }
 
 fn local_text(offset: UtcOffset, date: Str, minute: MinuteOfDay) -> Text {
   "{local_minute(utc(date, minute), offset)}"

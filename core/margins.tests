@@ -1,5 +1,4 @@
-import ./helpers { always_free, day, free_daily, london, new_york, utc }
-import ./ionosphere { Indices }
+import /tests/fixtures { always_free, atlantic, day, free_daily, quiet, utc }
 
 fn score_between(lowest: Megahertz, frequency: Megahertz, optimum: Megahertz) -> Score {
   score_of(Limits { lowest, optimum, maximum: optimum * 2 }, frequency)
@@ -21,16 +20,12 @@ test score_between {
 test "a minute has a margin only if both are free, and its day has indices" {
   readings = [
     Reading { date: day("2027-01-08"), indices: none },
-    Reading { date: day("2027-01-09"), indices: Indices { solar_flux: 150, a_index: 7 } },
+    Reading { date: day("2027-01-09"), indices: quiet },
   ]
 
-  operators = [always_free(0), free_daily(-300, 17 * 60, 17 * 60 + 1)]
-  [[eighty, forty, six]] = scores_of(
-    [RadioPath(london, new_york)],
-    readings,
-    [3.6, 7.1, 50.1],
-    operators,
-  ) else panic("one path and three bands were asked for")
+  operators = [always_free(0), free_daily(-300, "17:00", "17:01")]
+  [[eighty, forty, six]] = scores_of([atlantic()], readings, [3.6, 7.1, 50.1], operators)
+    else panic("one path and three bands were asked for")
 
   start = 1440 + 22 * 60
   expect utc_minute(readings, start) == utc("2027-01-09", 22 * 60)

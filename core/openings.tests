@@ -1,4 +1,4 @@
-import ./helpers { utc }
+import /tests/fixtures { utc }
 
 fn joined(minutes: [UtcMinute]) -> List<Opening> {
   var openings = List<Opening>()

@@ -1,4 +1,4 @@
-import ./helpers { always_free, day, utc }
+import /tests/fixtures { always_free, day, utc }
 
 fn local_text(offset: UtcOffset, date: Str, minute: MinuteOfDay) -> Text {
   "{Operator { offset, free: [] }.local_time(utc(date, minute))}"
@@ -59,9 +59,13 @@ test "spans may be in any order, and may overlap or touch" {
 }
 
 test "both operators have to be free, and one with no spans never is" {
-  london = Operator { offset: 0, free: [FreeSpan { weekday: :friday, first: 1200, last: 1289 }] }
-  delhi = Operator { offset: 330, free: [FreeSpan { weekday: :saturday, first: 120, last: 239 }] }
-  expect shared_week(each([london, delhi], [delhi, london]))
+  in_london = Operator { offset: 0, free: [FreeSpan { weekday: :friday, first: 1200, last: 1289 }] }
+  in_delhi = Operator {
+    offset: 330,
+    free: [FreeSpan { weekday: :saturday, first: 120, last: 239 }],
+  }
+
+  expect shared_week(each([in_london, in_delhi], [in_delhi, in_london]))
     == ("2027-01-08 20:30 to 2027-01-08 21:29", 60)
   expect alone(0, []) is none
 }

@@ -1,6 +1,4 @@
-import ./helpers { day, london, new_york, utc }
-
-const quiet = Indices { solar_flux: 150, a_index: 5 }
+import /tests/fixtures { atlantic, day, quieter, utc }
 
 test "a frequency is open at either limit, and closed a kilohertz beyond it" {
   limits = List.filled(minutes_per_day, Limits { lowest: 7.0, optimum: 17.0, maximum: 20.0 })
@@ -21,14 +19,13 @@ test "nothing is open while the lowest frequency is above the optimum" {
 
 test "a night's opening is joined across midnight, but not across a missing day" {
   readings = [
-    Reading { date: day("2027-01-07"), indices: quiet },
-    Reading { date: day("2027-01-08"), indices: quiet },
+    Reading { date: day("2027-01-07"), indices: quieter },
+    Reading { date: day("2027-01-08"), indices: quieter },
     Reading { date: day("2027-01-09"), indices: none },
-    Reading { date: day("2027-01-10"), indices: quiet },
+    Reading { date: day("2027-01-10"), indices: quieter },
   ]
 
-  [eighty, six] =
-    scan(RadioPath(london, new_york), readings, [3.6, 50.1]) else panic("two were asked for")
+  [eighty, six] = scan(atlantic(), readings, [3.6, 50.1]) else panic("two were asked for")
   expect six.is_empty()
   expect eighty.map(opening => (opening.first.date.day, opening.last.date.day))
     == [(7, 7), (7, 8), (8, 8), (10, 10), (10, 10)]

@@ -1,4 +1,4 @@
-import ./helpers { london, utc }
+import /tests/fixtures { london, utc }
 
 fn latitude_at(at: UtcMinute) -> F64 { overhead(at).z.asin().to_degrees() }
 

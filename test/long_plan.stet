@@ -1,42 +1,24 @@
 // Runs README.md's plan, which has indices for two days, over ranges up to the whole calendar. Each
 // has to take under ten seconds and under 1 GB.
 
-import bandwindow { FreeSpan, Indices, Operator, Place, Plan, RadioPath, Request, Suggestion }
+import bandwindow { Plan, RadioPath, Request, Suggestion }
 import tasks
 import time { Date }
-
-const london = Place { latitude: 51.507, longitude: -0.128 }
-const new_york = Place { latitude: 40.713, longitude: -74.006 }
+import /tests/fixtures { atlantic, january, london, new_york, quiet, readme_pair }
 
 const earliest = Date { year: 0, month: 1, day: 1 }
-const friday = Date { year: 2027, month: 1, day: 8 }
-const saturday = Date { year: 2027, month: 1, day: 9 }
+const friday = january(8)
+const saturday = january(9)
 const latest = Date { year: 9999, month: 12, day: 31 }
 
 fn plan_of(first: Date, last: Date, known: [Date]) -> Plan {
-  in_london = Operator {
-    offset: 0,
-    free: [
-      FreeSpan { weekday: :friday, first: 19 * 60, last: 23 * 60 - 1 },
-      FreeSpan { weekday: :saturday, first: 9 * 60, last: 18 * 60 - 1 },
-    ],
-  }
-
-  in_new_york = Operator {
-    offset: -300,
-    free: [
-      FreeSpan { weekday: :friday, first: 17 * 60, last: 22 * 60 - 1 },
-      FreeSpan { weekday: :saturday, first: 8 * 60, last: 12 * 60 - 1 },
-    ],
-  }
-
-  solar = Map.of(known, date => (date, Indices { solar_flux: 150, a_index: 7 }))
+  solar = Map.of(known, date => (date, quiet))
   bandwindow.plan(
-    [RadioPath(london, new_york), RadioPath(london, new_york, :long)],
+    [atlantic(), RadioPath(london, new_york, :long)],
     first,
     last,
     bandwindow.hf_bands,
-    [in_london, in_new_york],
+    readme_pair(),
     Request { length: 30, gap: 120, wanted: 2 },
     date => solar.get(date),
   )

@@ -4,9 +4,8 @@
 import bandwindow { Band, Indices, Megahertz, Opening, Place, RadioPath, SolarFlux }
 import io
 import time { Date }
+import /tests/fixtures { london, new_york }
 
-const london = Place { latitude: 51.507, longitude: -0.128 }
-const new_york = Place { latitude: 40.713, longitude: -74.006 }
 const cape_town = Place { latitude: -33.925, longitude: 18.424 }
 
 const months: List<Text> = [

@@ -4,12 +4,9 @@
 
 import bandwindow { Forecast, Indices, Place, RadioPath, UtcMinute, UtcOffset }
 import time { Date }
+import /tests/fixtures { london, rome }
 
-const london = Place { latitude: 51.507, longitude: -0.128 }
 const paris = Place { latitude: 48.857, longitude: 2.352 }
-
-// The long route to here is still gaining its last hop, so the model runs twice for each minute.
-const rome = Place { latitude: 41.903, longitude: 12.496 }
 
 // The flux rises and falls over 11 years, storms recur every 27 days, and one day in 100 is
 // missing.

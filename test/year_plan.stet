@@ -1,15 +1,9 @@
 // Plans a year on every HF band and both routes, with the numbers that make the most work, and
 // checks each plan against a search. Each has to take under ten seconds.
 
-import bandwindow {
-  FreeSpan, Indices, Operator, Place, Plan, RadioPath, Request, UtcOffset, Weekday,
-}
+import bandwindow { FreeSpan, Indices, Operator, Plan, RadioPath, Request, UtcOffset, Weekday }
 import time { Date }
-
-const london = Place { latitude: 51.507, longitude: -0.128 }
-
-// The long route to here is the costliest kind of path, and some bands never close on the short.
-const rome = Place { latitude: 41.903, longitude: 12.496 }
+import /tests/fixtures { london, rome }
 
 const first = Date { year: 2028, month: 1, day: 1 }
 const last = Date { year: 2028, month: 12, day: 31 }
@@ -44,6 +38,7 @@ fn is_right(plan: Plan, paths: [RadioPath], request: Request) -> Bool {
 }
 
 fn main() -> u8 {
+  // The long route is the costliest kind of path, and some bands never close on the short.
   paths = [RadioPath(london, rome), RadioPath(london, rome, :long)]
   pair = [operator_at(-720), operator_at(840)]
 

@@ -1,26 +1,22 @@
-// The other tests can see private names. These see only what README.md offers a caller.
+// Searches as a caller sees them, and the checks on what a caller passes in.
 
 import bandwindow {
   AIndex, BackwardDates, Band, BandFrequency, Indices, Latitude, Longitude, Megahertz,
-  NoSingleRoute, Place, RadioPath, SolarFlux,
+  NoSingleRoute, RadioPath, SolarFlux,
 }
 import sim
 import tasks
 import time { Date }
+import ./fixtures { atlantic, january, london, quiet, quieter }
 
-const london = Place { latitude: 51.507, longitude: -0.128 }
-const new_york = Place { latitude: 40.713, longitude: -74.006 }
-const first = Date { year: 2027, month: 1, day: 7 }
-const last = Date { year: 2027, month: 1, day: 9 }
+const first = january(7)
+const last = january(9)
 const bands = [Band { name: "80 m", frequency: 3.6 }]
 
 test "README.md's example finds the openings that it shows" {
-  solar = Map.of_pairs([
-    (first, Indices { solar_flux: 150, a_index: 5 }),
-    (Date { ..first, day: 8 }, Indices { solar_flux: 165, a_index: 18 }),
-  ])
+  solar = Map.of_pairs([(first, quieter), (january(8), Indices { solar_flux: 165, a_index: 18 })])
 
-  path = RadioPath(london, new_york)
+  path = atlantic()
   forecast = bandwindow.search(path, first, last, bands, date => solar.get(date))[0]
   expect forecast.openings.map(opening => "{opening}") == [
     "2027-01-07 00:00 to 2027-01-07 10:12",
@@ -35,7 +31,7 @@ test "README.md's example finds the openings that it shows" {
 }
 
 test "a caller can catch each refusal by its name, and print it" {
-  path = RadioPath(london, new_york)
+  path = atlantic()
   var said = List<Text>()
   _ = bandwindow.search(path, last, first, bands, _ => none) catch BackwardDates(e) {
     said.push("{e}")
@@ -74,7 +70,7 @@ test "making indices from a flux under 50 or over 998 is a panic, as from an A i
 
 test "a day whose flux is 999 is missing, if the lookup checks it" {
   fluxes = [150, 999, 998]
-  forecast = bandwindow.search(RadioPath(london, new_york), first, last, bands, date => {
+  forecast = bandwindow.search(atlantic(), first, last, bands, date => {
     Indices { solar_flux: try SolarFlux.of(fluxes[date.day - first.day]), a_index: 5 }
   })[0]
 
@@ -90,7 +86,7 @@ test "a day whose flux is 999 is missing, if the lookup checks it" {
 test "a day whose flux of 150 was mistyped as 15 is missing, if the lookup checks it" {
   twenty = [Band { name: "20 m", frequency: 14.1 }]
   [typo, right] = [15, 150].map(flux => {
-    bandwindow.search(RadioPath(london, new_york), first, first, twenty, _ => {
+    bandwindow.search(atlantic(), first, first, twenty, _ => {
       Indices { solar_flux: try SolarFlux.of(flux), a_index: 7 }
     })[0]
   }) else panic("there are two")
@@ -139,14 +135,13 @@ test "a band's frequency can be used as any other Megahertz" {
 }
 
 fn openings_on(date: Date, indices: Indices, frequency: Megahertz) -> List<Text> {
-  path = RadioPath(london, new_york)
+  path = atlantic()
   forecast = bandwindow.search(path, date, date, [Band { name: "any", frequency }], _ => indices)[0]
   forecast.openings.map(opening => "{opening.first.clock()} to {opening.last.clock()}")
 }
 
 test "a band at either end of the range can open" {
-  expect openings_on(first, Indices { solar_flux: 150, a_index: 7 }, 1.4)
-    == ["00:00 to 08:59", "20:56 to 23:59"]
+  expect openings_on(first, quiet, 1.4) == ["00:00 to 08:59", "20:56 to 23:59"]
 
   midsummer = Date { year: 2027, month: 6, day: 21 }
   expect openings_on(midsummer, Indices { solar_flux: 203, a_index: 0 }, 30) == ["13:56 to 18:17"]

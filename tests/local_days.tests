@@ -1,24 +1,16 @@
 // Local days as a caller sees them.
 
 import bandwindow {
-  Band, BeyondCalendar, Forecast, Indices, LocalDay, LocalOpening, Megahertz, Place, RadioPath,
-  Unknown,
+  Band, BeyondCalendar, Forecast, LocalDay, LocalOpening, Megahertz, Place, RadioPath, Unknown,
 }
 import time { Date }
-
-const london = Place { latitude: 51.507, longitude: -0.128 }
-const new_york = Place { latitude: 40.713, longitude: -74.006 }
-const sydney = Place { latitude: -33.869, longitude: 151.209 }
-const delhi = Place { latitude: 28.614, longitude: 77.209 }
-const quiet = Indices { solar_flux: 150, a_index: 7 }
-
-fn january(day: time.Day) -> Date { Date { year: 2027, month: 1, day } }
+import ./fixtures { delhi, january, london, new_york, quiet, sydney }
 
 fn forecast_at(
   frequency: Megahertz,
   to: Place = new_york,
-  first: Date = Date { year: 2027, month: 1, day: 7 },
-  last: Date = Date { year: 2027, month: 1, day: 10 },
+  first: Date = january(7),
+  last: Date = january(10),
   missing: [Date] = [],
 ) -> Forecast {
   bands = [Band { name: "any", frequency }]

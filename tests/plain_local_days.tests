@@ -5,6 +5,7 @@ import bandwindow {
   RadioPath, Route, Unknown, UnknownReason, UtcMinute, UtcOffset,
 }
 import time { Date }
+import ./fixtures { Kilohertz }
 
 fn on_clock(at: UtcMinute, offset: UtcOffset) -> LocalMinute {
   shifted = at.date.start_of_day() + (at.minute + offset) * 1m
@@ -50,7 +51,6 @@ fn plain_outlook(marks: Marks) -> LocalOutlook {
 }
 
 type FewDays = List<u8?> where 1 <= it.size <= 4
-type Kilohertz = Int where 1400 <= it <= 30_000
 
 test "local days agree with reading the clock in every minute" (
   from: Place,

@@ -2,9 +2,8 @@
 // minutes are open, and uses none of the planning code.
 
 import bandwindow {
-  Backup, Band, ContactMinutes, FreeSpan, GapMinutes, Indices, LocalTime, Margin, Megahertz,
-  Opening, Operator, Place, Plan, RadioPath, Request, Route, Suggestion, UtcMinute, UtcOffset,
-  Weekday,
+  Backup, Band, FreeSpan, Indices, LocalTime, Margin, Opening, Operator, Place, Plan, RadioPath,
+  Request, Route, Suggestion, UtcMinute, Weekday,
 }
 import random
 import tasks

@@ -1,36 +1,20 @@
 // Plans as a caller sees them.
 
 import bandwindow {
-  BackwardDates, Band, ContactMinutes, FreeSpan, GapMinutes, Indices, MinuteOfDay, Operator, Place,
-  Plan, RadioPath, Request, Suggestion, SuggestionCount, UtcOffset, Weekday, Megahertz,
+  BackwardDates, Band, ContactMinutes, GapMinutes, Indices, Megahertz, MinuteOfDay, Operator, Plan,
+  RadioPath, Request, Suggestion, SuggestionCount, UtcOffset,
 }
 import sim
 import system { FakeLog }
 import tasks
 import time { Date }
-
-const london = Place { latitude: 51.507, longitude: -0.128 }
-const new_york = Place { latitude: 40.713, longitude: -74.006 }
-const sydney = Place { latitude: -33.869, longitude: 151.209 }
-const delhi = Place { latitude: 28.614, longitude: 77.209 }
-const quiet = Indices { solar_flux: 150, a_index: 7 }
-
-fn atlantic() -> RadioPath { RadioPath(london, new_york) }
-
-// The 8th is a Friday.
-fn january(day: time.Day) -> Date { Date { year: 2027, month: 1, day } }
+import ./fixtures {
+  Unreadable, always_free, atlantic, delhi, free_daily, january, london, new_york, quiet,
+  readme_pair, span, sydney,
+}
 
 fn bands_at(frequencies: [Megahertz]) -> List<Band> {
   frequencies.map(frequency => Band { name: frequency.text().without_trailing_zeros(), frequency })
-}
-
-// The times are written as on a clock, so 1930 is 19:30.
-fn span(weekday: Weekday, first: Size, last: Size) -> FreeSpan {
-  FreeSpan { weekday, first: first / 100 * 60 + first % 100, last: last / 100 * 60 + last % 100 }
-}
-
-fn daily(offset: UtcOffset, first: Size, last: Size) -> Operator {
-  Operator { offset, free: Weekday.all.map(weekday => span(weekday, first, last)) }
 }
 
 fn slot_text(found: Suggestion) -> Text {
@@ -44,8 +28,16 @@ fn backup_texts(found: Suggestion) -> List<Text> {
 }
 
 test "a weekend between London and New York" {
-  in_london = [span(:friday, 1900, 2259), span(:saturday, 900, 1759), span(:sunday, 900, 1759)]
-  in_new_york = [span(:friday, 1700, 2159), span(:saturday, 800, 1159), span(:sunday, 800, 1159)]
+  in_london = [
+    span(:friday, "19:00", "22:59"),
+    span(:saturday, "09:00", "17:59"),
+    span(:sunday, "09:00", "17:59"),
+  ]
+  in_new_york = [
+    span(:friday, "17:00", "21:59"),
+    span(:saturday, "08:00", "11:59"),
+    span(:sunday, "08:00", "11:59"),
+  ]
   found = bandwindow.plan(
     [atlantic()],
     january(8),
@@ -85,7 +77,7 @@ test "both routes to Sydney are used, and the lookup is asked once" with Log = F
     date,
     date,
     bands_at([7.1, 10.12, 14.1]),
-    [daily(60, 600, 2259), daily(600, 600, 2259)],
+    [free_daily(60, "06:00", "22:59"), free_daily(600, "06:00", "22:59")],
     Request { length: 30, gap: 240, wanted: 3 },
     asked => {
       Log.line("{asked.month}/{asked.day}")
@@ -108,8 +100,11 @@ test "both routes to Sydney are used, and the lookup is asked once" with Log = F
 
 fn sunday_night() -> [Operator; 2] {
   [
-    Operator { offset: 0, free: [span(:sunday, 2200, 159)] },
-    Operator { offset: -300, free: [span(:sunday, 1930, 2159), span(:sunday, 1700, 1929)] },
+    Operator { offset: 0, free: [span(:sunday, "22:00", "01:59")] },
+    Operator {
+      offset: -300,
+      free: [span(:sunday, "19:30", "21:59"), span(:sunday, "17:00", "19:29")],
+    },
   ]
 }
 
@@ -141,8 +136,8 @@ test "a slot and its stretch stop at a missing day" {
 
 fn plan_delhi(gap: GapMinutes) -> List<Suggestion> {
   pair = [
-    Operator { offset: 0, free: [span(:friday, 2000, 2129)] },
-    Operator { offset: 330, free: [span(:saturday, 100, 359)] },
+    Operator { offset: 0, free: [span(:friday, "20:00", "21:29")] },
+    Operator { offset: 330, free: [span(:saturday, "01:00", "03:59")] },
   ]
 
   paths = [RadioPath(london, delhi)]
@@ -172,7 +167,7 @@ test "a path that's given twice is its own first backup" {
     january(8),
     january(8),
     bands_at([3.6, 7.1]),
-    [daily(0, 0, 2359), daily(-300, 0, 2359)],
+    [always_free(0), always_free(-300)],
     Request { length: 60, gap: 0, wanted: 1 },
     _ => quiet,
   ).suggestions else panic("one was wanted")
@@ -243,8 +238,6 @@ test "a number outside its range is a panic" {
   expect unchecked(offset, length, gap, wanted) fails tasks.StopReport { reason: :panic, .. }
 }
 
-data Unreadable { date: Date }
-
 test "dates are asked for in order, and a failure is passed on and ends the asking"
     with Log = FakeLog.new() {
   paths = [atlantic(), atlantic()][..each(0..=2)]
@@ -264,7 +257,7 @@ test "the calendar's first and last days can be planned, though a local date is 
     (Date { year: 9999, month: 12, day: 31 }, "Thursday 12:00, Friday 14:00"),
   )
 
-  pair = [daily(-720, 0, 2359), daily(840, 0, 2359)]
+  pair = [always_free(-720), always_free(840)]
   request = Request { length: 1440, gap: 10_080, wanted: 100 }
   [only] = bandwindow.plan(
     [atlantic()],
@@ -287,10 +280,7 @@ test "README.md's plan has the suggestions that it shows" {
     january(8),
     january(10),
     bandwindow.hf_bands,
-    [
-      Operator { offset: 0, free: [span(:friday, 1900, 2259), span(:saturday, 900, 1759)] },
-      Operator { offset: -300, free: [span(:friday, 1700, 2159), span(:saturday, 800, 1159)] },
-    ],
+    readme_pair(),
     Request { length: 30, gap: 120, wanted: 2 },
     date => solar.get(date),
   )
@@ -324,14 +314,14 @@ fn plan_for(
     first,
     last,
     bands_at(frequencies),
-    [operator, daily(0, 0, 2359)],
+    [operator, always_free(0)],
     Request { length, gap, wanted: 5 },
     date => if missing.has(date) { none } else { quiet },
   )
 }
 
 test "a slot that runs over the midnight where a range is split is in neither half" {
-  late = Operator { offset: 0, free: [span(:saturday, 2330, 29)] }
+  late = Operator { offset: 0, free: [span(:saturday, "23:30", "00:29")] }
   saturday = Date { year: 2027, month: 3, day: 13 }
   sunday = Date { ..saturday, day: 14 }
   expect plan_for(late, saturday, sunday, [3.6], 60).suggestions.map(slot_text)
@@ -349,13 +339,14 @@ test "the gap counts the minutes of a missing day" {
   ]
 
   (gap, count) = each((2850, 2), (2851, 1))
-  found = plan_for(daily(0, 2200, 2229), january(7), january(11), [3.6], 30, gap, missing)
+  found =
+    plan_for(free_daily(0, "22:00", "22:29"), january(7), january(11), [3.6], 30, gap, missing)
   expect found.suggestions.map(slot_text) == both[..count]
   expect found.missing == missing
 }
 
 test "a band that's exactly at the lowest can be suggested, for the whole of its stretch" {
-  always = daily(0, 0, 2359)
+  always = always_free(0)
   [only] = plan_for(always, january(7), january(7), [1.4], 540).suggestions else panic("one fits")
   expect slot_text(only) == "2027-01-07 00:00 to 2027-01-07 08:59, path 0, 1.4 MHz, margin 0"
   expect "{only.stretch}" == "2027-01-07 00:00 to 2027-01-07 08:59"
@@ -363,7 +354,7 @@ test "a band that's exactly at the lowest can be suggested, for the whole of its
 }
 
 test "a band that's given twice is a backup twice" {
-  found = plan_for(daily(0, 2200, 2229), january(8), january(8), [7.1, 3.6, 7.1], 30)
+  found = plan_for(free_daily(0, "22:00", "22:29"), january(8), january(8), [7.1, 3.6, 7.1], 30)
   [only] = found.suggestions else panic("one fits")
   expect slot_text(only) == "2027-01-08 22:00 to 2027-01-08 22:29, path 0, 3.6 MHz, margin 61"
   expect backup_texts(only) == ["path 0, 7.1 MHz, margin 47", "path 0, 7.1 MHz, margin 47"]
