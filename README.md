@@ -324,7 +324,7 @@ Of a plan:
 - That a year's plan takes under ten seconds, with the shortest and longest contacts and gaps, and a span for each minute of the week.
 - That missing days at the ends of a plan take about as much memory as in a search, and that a plan of the whole calendar with two days of indices takes under ten seconds and 1 GB.
 - That listing 11 years of ten bands by local days takes under a second.
-- That a new project that adds the package can be released, with each example above, with all three, and with a lookup that reads files. A release proves some of the package's claims again, which can take a minute or two. test/release_callers.sh tries two searches, test/release_planner.sh tries the plan, and slow/release_callers.sh tries them all.
+- That a new project that adds the package can be released, with each example above, with all three, and with a lookup that reads files. A release proves some of the package's claims again, which can take a minute or two. test/release_searches.sh tries two searches, test/release_planner.sh tries the plan, and slow/release_callers.sh tries them all.
 - That the model gives the two examples of bands that are shown as closed.
 - That the examples above find those openings and suggestions, and that a caller can name each failure and check each range.
 - That a lookup's failure is passed on unchanged and ends the asking, and how openings, local times, dates in the wrong order and a minute beyond the calendar print.

@@ -1,25 +1,23 @@
-#!/bin/sh
-# A program that uses the package as README.md shows can be released. Its release proves some of the
-# package's claims again, for just the code that it calls, and without proofs/found/. So the
-# package's own proofs can pass while a caller's don't, and this releases real callers to find out.
+# Helpers for the scripts that release callers, which read this file from the project's top. It has
+# no #! line, so the gate doesn't run it by itself.
 #
-# It releases two searches, unless it's given the word "plan" or "all". test/release_planner.sh and
-# slow/release_callers.sh give those.
+# A caller's release proves some of the package's claims again, for just the code that it calls, and
+# without proofs/found/. So the package's own proofs can pass while a caller's don't, and only
+# releasing real callers finds that out.
 set -eu
 
 package=$PWD
+added=$package
 folder=$(mktemp -d)
 trap 'rm -rf "$folder"' EXIT
 
 # `stet add` takes over a minute to check the package's `must` line, as the gate has just done. So
 # the gate's callers add a copy without that line, which leaves them the same claims to prove.
-scope=${1:-search}
-added=$package
-if [ "$scope" != all ]; then
+use_quick_copy() {
   added=$folder/copy
   mkdir -p "$added/core" "$added/proofs"
   for file in *.stet core/*.stet proofs/*.stet; do sed '/^must /d' "$file" > "$added/$file"; done
-fi
+}
 
 # Prints README.md's code block of the kind $1 that has the number $2, from 1.
 block() {
@@ -55,6 +53,7 @@ releases() {
   echo "released $caller"
 }
 
+# Releases README.md's program with the number $1, which has to print what README.md says.
 releases_example() {
   new_caller "example_$1"
   block stet "$1" > src/main.stet
@@ -96,32 +95,6 @@ END
   releases
 }
 
-if [ "$scope" = plan ]; then
-  releases_example 3
-  exit 0
-fi
-
-releases_example 1
-releases_call no_bands 'bandwindow.search(path, today, today, [], _ => none).size' 0
-
-if [ "$scope" = search ]; then exit 0; fi
-
-# The rest of README.md's programs, however many it has, and one that does the work of them all.
-examples=$(grep -c '^```stet$' "$package/README.md")
-for n in $(seq 2 "$examples"); do releases_example "$n"; done
-
-new_caller all_examples
-for n in $(seq "$examples"); do
-  block stet "$n" | sed 's/^fn main/pub fn run/' > "src/example_$n.stet"
-  block text "$n" >> expected
-  echo "import ./example_$n" >> imports
-  echo "  example_$n.run()" >> calls
-done
-{ cat imports; printf '\nfn main() {\n'; cat calls; echo '}'; } > src/main.stet
-releases
-
-# The proofs are made again for each lookup, so these have one that reads files and can fail.
-releases_call search_files \
-  'bandwindow.search(path, today, today, bandwindow.hf_bands, from_file).size' 10
-releases_call plan_files \
-  'bandwindow.plan([path], today, today, [], [idle, idle], request, from_file).missing.size' 0
+releases_search_of_no_bands() {
+  releases_call no_bands 'bandwindow.search(path, today, today, [], _ => none).size' 0
+}
