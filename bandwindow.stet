@@ -14,7 +14,8 @@ import ./core/ionosphere
 import ./core/local_days { are_share_of, have_the_dates_of }
 import ./core/local_times { has_local_date }
 import ./core/margins { Scores, margin_at, unusable, utc_minute }
-import ./core/openings { are_sorted_and_apart, covers, minutes_per_day }
+import ./core/minutes { minutes_per_day }
+import ./core/openings { are_sorted_and_apart, covers }
 import ./core/operators { are_free }
 import ./core/scan { Reading, is_open, is_usable }
 import ./core/slots { Slot }
@@ -34,13 +35,16 @@ pub type AIndex = ionosphere.AIndex
 pub type Indices = ionosphere.Indices
 pub type Limits = ionosphere.Limits
 
-pub type MinuteOfDay = openings.MinuteOfDay
-pub type UtcMinute = openings.UtcMinute
+pub type MinuteOfDay = minutes.MinuteOfDay
+pub type UtcMinute = minutes.UtcMinute
 pub type Opening = openings.Opening
 
 pub type Day = days.Day
 pub type Outlook = days.Outlook
 
+pub type UtcOffset = local_times.UtcOffset
+pub type Weekday = local_times.Weekday
+pub type LocalTime = local_times.LocalTime
 pub type LocalMinute = local_times.LocalMinute
 pub type LocalOpening = local_times.LocalOpening
 pub type BeyondCalendar = local_times.BeyondCalendar

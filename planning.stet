@@ -2,10 +2,7 @@
 
 part of bandwindow
 
-pub type Weekday = operators.Weekday
-pub type LocalTime = operators.LocalTime
 pub type FreeSpan = operators.FreeSpan
-pub type UtcOffset = operators.UtcOffset
 pub type Operator = operators.Operator
 
 pub type ContactMinutes = slots.ContactMinutes

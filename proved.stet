@@ -11,7 +11,8 @@ import ./core/ionosphere
 import ./core/local_days
 import ./core/local_times { LocalMinute }
 import ./core/margins
-import ./core/openings { UtcMinute, covers }
+import ./core/minutes { UtcMinute }
+import ./core/openings { covers }
 import ./core/operators { are_free }
 import ./core/scan { Reading, is_usable }
 

@@ -1,7 +1,8 @@
 // Lists a band's openings day by day.
 
 import time { Date }
-import ./openings { Opening, UtcMinute, are_sorted_and_apart, covers }
+import ./minutes { UtcMinute }
+import ./openings { Opening, are_sorted_and_apart, covers }
 import ./scan { Reading }
 
 // A day is `missing` if the lookup had no indices for it. Otherwise it has each opening that

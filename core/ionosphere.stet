@@ -7,7 +7,7 @@
 
 import vectors { Vec3 }
 import ./globe { Hops, RadioPath }
-import ./openings { UtcMinute }
+import ./minutes { UtcMinute }
 import ./sun
 
 // A frequency, exact to the kilohertz, so that a band is never open or closed by a rounding error.

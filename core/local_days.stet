@@ -3,10 +3,11 @@
 import time { Date }
 import ./days { Day, is_known, is_searched }
 import ./local_times {
-  LocalMinute, LocalOpening, has_local_date, local_day_number, local_minute, local_opening,
+  LocalMinute, LocalOpening, UtcOffset, has_local_date, local_day_number, local_minute,
+  local_opening,
 }
-import ./openings { MinuteOfDay, Opening, UtcMinute, are_sorted_and_apart, covers, minutes_per_day }
-import ./operators { UtcOffset }
+import ./minutes { MinuteOfDay, UtcMinute, minutes_per_day }
+import ./openings { Opening, are_sorted_and_apart, covers }
 
 // A local day is `missing` if none of its minutes is known. If all are, it has the openings that
 // reach into it, as a UTC day does, and with none the band is closed. It can also lie across two

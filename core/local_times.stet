@@ -1,8 +1,28 @@
-// Minutes and openings on a clock that's a fixed offset from UTC.
+// Times, minutes and openings on a clock that's a fixed offset from UTC.
 
 import time { Date }
-import ./openings { MinuteOfDay, Opening, UtcMinute, clock_text, minutes_per_day }
-import ./operators { UtcOffset }
+import ./minutes { MinuteOfDay, UtcMinute, clock_text, minutes_per_day }
+import ./openings { Opening }
+
+// The minutes by which a clock is ahead of UTC, so New York's is -300 in winter.
+pub type UtcOffset = Int where -720 <= it <= 840
+
+pub table Weekday | title: Str {
+  monday          | "Monday"
+  tuesday         | "Tuesday"
+  wednesday       | "Wednesday"
+  thursday        | "Thursday"
+  friday          | "Friday"
+  saturday        | "Saturday"
+  sunday          | "Sunday"
+}
+
+// A weekday and a time on a local clock, with no date. It prints as Friday 17:00.
+pub data LocalTime { weekday: Weekday, minute: MinuteOfDay }
+
+pub LocalTime is Shown {
+  fn text(self) -> Text { "{@weekday.title} {clock_text(@minute)}" }
+}
 
 // One whole minute on a local clock. It prints as 2027-01-07 17:05.
 pub data LocalMinute { date: Date, minute: MinuteOfDay }

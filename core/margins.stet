@@ -2,7 +2,7 @@
 
 import ./globe { RadioPath }
 import ./ionosphere { Indices, Limits, Megahertz, limits_at }
-import ./openings { UtcMinute, minutes_per_day }
+import ./minutes { UtcMinute, minutes_per_day }
 import ./operators { Operator, SharedTime, are_free }
 import ./scan { Reading, are_consecutive }
 

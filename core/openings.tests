@@ -40,8 +40,3 @@ test "an opening has its first and last minutes, and none beyond them" {
   expect opening.has(opening.first) and opening.has(opening.last)
   expect not opening.has(utc("2027-01-07", 1379)) and not opening.has(utc("2027-01-08", 61))
 }
-
-test "a day's minutes run from 0 to 1439" {
-  expect MinuteOfDay.of(0) == 0 and MinuteOfDay.of(-1) is none
-  expect MinuteOfDay.of(1439) == 1439 and MinuteOfDay.of(1440) is none
-}

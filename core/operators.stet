@@ -1,25 +1,9 @@
 // When two operators are free, and what their own clocks say.
 
-import ./openings { MinuteOfDay, UtcMinute, clock_text, minutes_per_day }
+import ./local_times { LocalTime, UtcOffset, Weekday }
+import ./minutes { MinuteOfDay, UtcMinute, minutes_per_day }
 
 const minutes_per_week = 7 * minutes_per_day
-
-pub table Weekday | title: Str {
-  monday          | "Monday"
-  tuesday         | "Tuesday"
-  wednesday       | "Wednesday"
-  thursday        | "Thursday"
-  friday          | "Friday"
-  saturday        | "Saturday"
-  sunday          | "Sunday"
-}
-
-// A weekday and a time on an operator's own clock. It prints as Friday 17:00.
-pub data LocalTime { weekday: Weekday, minute: MinuteOfDay }
-
-pub LocalTime is Shown {
-  fn text(self) -> Text { "{@weekday.title} {clock_text(@minute)}" }
-}
 
 // Free minutes in local time, every week, which include both `first` and `last`. If `last` is the
 // earlier, it's on the next day.
@@ -41,9 +25,6 @@ fn FreeSpan.has(self, local: LocalTime) -> Bool {
   end = if @last < @first { @last + minutes_per_day } else { @last }
   @first <= days_later * minutes_per_day + local.minute <= end
 }
-
-// The minutes by which a clock is ahead of UTC, so New York's is -300 in winter.
-pub type UtcOffset = Int where -720 <= it <= 840
 
 // The spans may be in any order, and may overlap or touch.
 pub data Operator { offset: UtcOffset, free: List<FreeSpan> }

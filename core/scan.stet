@@ -3,9 +3,8 @@
 import time { Date }
 import ./globe { RadioPath }
 import ./ionosphere { Indices, Limits, Megahertz, limits_at }
-import ./openings {
-  Opening, UtcMinute, add_minute, are_sorted_and_apart, covers, end_before, minutes_per_day,
-}
+import ./minutes { UtcMinute, minutes_per_day }
+import ./openings { Opening, add_minute, are_sorted_and_apart, covers, end_before }
 
 // What the lookup said about one date.
 pub data Reading { date: Date, indices: Indices? }

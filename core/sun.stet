@@ -2,7 +2,7 @@
 
 import vectors { Vec3 }
 import ./globe
-import ./openings { UtcMinute, minutes_per_day }
+import ./minutes { UtcMinute, minutes_per_day }
 
 // The formulas count days from noon on 2000-01-01. This is that minute's number.
 const epoch_minute = 10_957 * minutes_per_day + 720
