@@ -13,12 +13,14 @@ import ./core/globe
 import ./core/ionosphere
 import ./core/local_days { are_share_of, have_the_dates_of }
 import ./core/local_times { has_local_date }
-import ./core/margins { Scores, margin_at, unusable, utc_minute }
+import ./core/margins { Scores, margin_at, unusable }
 import ./core/minutes { minutes_per_day }
 import ./core/openings { are_sorted_and_apart, covers }
 import ./core/operators { are_free }
-import ./core/scan { Reading, is_open, is_usable }
+import ./core/readings { Reading, are_consecutive, utc_minute }
+import ./core/scan { is_open, is_usable }
 import ./core/slots { Slot }
+import ./core/trimming
 
 part planning, planning_rules, proofs/planning_lemmas
 
@@ -253,7 +255,7 @@ fn ask<E>(date: Date, lookup: readonly fn(Date) -> Indices? fails E) -> Reading 
 }
 
 fn forecasts(path: RadioPath, readings: [Reading], bands: [Band]) -> List<Forecast> {
-  proved require scan.are_consecutive(readings)
+  proved require are_consecutive(readings)
 
   claim never panics except [ionosphere.to_megahertz]
   claim terminates
@@ -280,7 +282,7 @@ fn forecasts(path: RadioPath, readings: [Reading], bands: [Band]) -> List<Foreca
 }
 
 fn forecast_of(band: Band, found: [Opening], readings: [Reading]) -> Forecast {
-  proved require scan.are_consecutive(readings), are_sorted_and_apart(found)
+  proved require are_consecutive(readings), are_sorted_and_apart(found)
   proved require every at: UtcMinute {
     if covers(found, at) {
       any reading in readings { reading.date == at.date and reading.indices is not none }

@@ -120,7 +120,7 @@ pub fn plan<E>(
 }
 
 fn missing_of(readings: [Reading]) -> List<Date> {
-  proved require scan.are_consecutive(readings)
+  proved require are_consecutive(readings)
 
   claim every date: Date {
     result.has(date) == readings.has(Reading { date, indices: none })
@@ -144,15 +144,15 @@ internal data Given {
 
 // The same, from the first day that has indices to the last.
 internal fn Given.trimmed(self) -> Given {
-  proved require scan.are_consecutive(@readings)
+  proved require are_consecutive(@readings)
 
   claim result.is_trimmed_from(self)
 
-  Given { ..self, readings: copy scan.trim(@readings) }
+  Given { ..self, readings: copy trimming.trim(@readings) }
 }
 
 fn Given.scores(self) -> Scores {
-  proved require scan.are_consecutive(@readings)
+  proved require are_consecutive(@readings)
 
   claim @has_scores(result)
 
@@ -160,7 +160,7 @@ fn Given.scores(self) -> Scores {
 }
 
 internal fn suggest(given: Given) -> List<Suggestion> {
-  proved require scan.are_consecutive(given.readings)
+  proved require are_consecutive(given.readings)
 
   claim never panics except [ionosphere.to_megahertz, margins.score_of]
   claim terminates

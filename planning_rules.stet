@@ -90,13 +90,13 @@ spec fn Given.are_the_best(self, suggestions: [Suggestion]) -> Bool {
 spec fn Given.is_trimmed_from(self, whole: Given) -> Bool {
   opaque
   identical(self, Given { ..whole, readings: @readings })
-    and scan.are_consecutive(whole.readings)
-    and scan.is_trimmed_from(@readings, whole.readings)
+    and are_consecutive(whole.readings)
+    and trimming.is_trimmed_from(@readings, whole.readings)
 }
 
 // The table has each path's and band's margin in each minute of the range.
 spec fn Given.has_scores(self, scores: Scores) -> Bool {
-  scan.are_consecutive(@readings)
+  are_consecutive(@readings)
     and margins.has_shape(scores, @paths.size, @bands.size, @readings.size * minutes_per_day)
     and every path, rows in scores {
       every band, row in rows {

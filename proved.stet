@@ -14,7 +14,8 @@ import ./core/margins
 import ./core/minutes { UtcMinute }
 import ./core/openings { covers }
 import ./core/operators { are_free }
-import ./core/scan { Reading, is_usable }
+import ./core/readings { Reading, are_consecutive }
+import ./core/scan { is_usable }
 
 // Any search of a table in memory. It has no `require`, so a search has to take every input.
 pub fn search_table(
@@ -138,7 +139,7 @@ pub fn plan_table(
 }
 
 spec fn readings_in(solar: Map<Date, Indices>, first: Date, last: Date) -> [Reading] {
-  claim scan.are_consecutive(result)
+  claim are_consecutive(result)
   claim every reading: Reading {
     result.has(reading)
       == (first <= reading.date <= last and reading.indices == solar.get(reading.date))

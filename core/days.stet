@@ -3,7 +3,7 @@
 import time { Date }
 import ./minutes { UtcMinute }
 import ./openings { Opening, are_sorted_and_apart, covers }
-import ./scan { Reading }
+import ./readings { Reading }
 
 // A day is `missing` if the lookup had no indices for it. Otherwise it has each opening that
 // reaches into it, whole, so one that runs past midnight is under both days. With none, the band is

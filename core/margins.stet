@@ -4,7 +4,7 @@ import ./globe { RadioPath }
 import ./ionosphere { Indices, Limits, Megahertz, limits_at }
 import ./minutes { UtcMinute, minutes_per_day }
 import ./operators { Operator, SharedTime, are_free }
-import ./scan { Reading, are_consecutive }
+import ./readings { Reading, are_consecutive, utc_minute }
 
 // A band's distance from the nearer of the lowest and the optimum, as a whole percentage of its own
 // frequency. The lowest is above 0, so that's under 100.
@@ -152,17 +152,6 @@ fn score_minute(
   }
 
   for band, frequency in frequencies { rows[band][minute] = score_of(limits, frequency) }
-}
-
-// The minute that's this many after the start of the range.
-pub fn utc_minute(readings: [Reading], minute: Size) -> UtcMinute {
-  proved require minute < readings.size * minutes_per_day
-
-  claim if are_consecutive(readings) {
-    result.number() == readings[0].date.day_number() * minutes_per_day + minute
-  }
-
-  UtcMinute { date: readings[minute / minutes_per_day].date, minute: minute % minutes_per_day }
 }
 
 fn score_of(limits: Limits, frequency: Megahertz) -> Score {

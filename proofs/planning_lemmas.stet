@@ -31,8 +31,7 @@ proof fn worst_is_what_it_keeps(given: Given, scores: Scores, rival: Rival) {
 }
 
 proof fn a_margin_is_usable(given: Given, offer: Offer) {
-  require scan.are_consecutive(given.readings),
-    given.margin_on(offer.path, offer.band, offer.at) >= 0
+  require are_consecutive(given.readings), given.margin_on(offer.path, offer.band, offer.at) >= 0
 
   claim are_free(given.pair, offer.at) and offer.path < given.paths.size
   claim is_open(given.paths[offer.path], given.readings, offer.at, offer.band.frequency)
@@ -221,7 +220,7 @@ proof fn trimming_keeps_it_usable(whole: Given, trimmed: Given, found: Suggestio
 
 // What `suggest` finds in the trimmed range keeps the rules of the whole one.
 proof fn trimming_loses_nothing(whole: Given) {
-  require scan.are_consecutive(whole.readings)
+  require are_consecutive(whole.readings)
 
   claim if suggest(whole.trimmed()) returns suggestions {
     whole.are_the_best(suggestions) and every found in suggestions { whole.can_use_all_of(found) }
@@ -238,11 +237,11 @@ proof fn trimming_loses_nothing(whole: Given) {
 
 // The suggestions only depend on the days that have indices.
 internal proof fn missing_days_change_nothing(a: Given, b: Given) {
-  require scan.are_consecutive(a.readings), scan.are_consecutive(b.readings)
+  require are_consecutive(a.readings), are_consecutive(b.readings)
   require identical(a, Given { ..b, readings: a.readings })
-  require scan.have_the_same_indices(a.readings, b.readings)
+  require trimming.have_the_same_indices(a.readings, b.readings)
 
   claim suggest(a.trimmed()) == suggest(b.trimmed())
 
-  scan.trim_alike(a.trimmed().readings, a.readings, b.trimmed().readings, b.readings)
+  trimming.trim_alike(a.trimmed().readings, a.readings, b.trimmed().readings, b.readings)
 }
