@@ -8,7 +8,7 @@ pub module
 must only panic explicitly
 
 import time { Date }
-import ./core/days
+import ./core/days { is_known, why_unknown }
 import ./core/globe
 import ./core/ionosphere
 import ./core/local_days { are_share_of, have_the_dates_of }
@@ -54,7 +54,7 @@ pub type BeyondCalendar = local_times.BeyondCalendar
 pub type LocalDay = local_days.LocalDay
 pub type LocalOutlook = local_days.LocalOutlook
 pub type Unknown = local_days.Unknown
-pub type UnknownReason = local_days.UnknownReason
+pub type UnknownReason = days.UnknownReason
 
 // The frequencies that the model covers. It could only show any other as closed.
 pub type BandFrequency = Megahertz where 1.4 <= it <= 30
@@ -96,45 +96,27 @@ pub type Forecast {
 }
   claim are_sorted_and_apart(@openings)
   claim every day in @days { day.lists_its_share(@openings) }
-  claim every i, day in @days { day.date.day_number() == @days[0].date.day_number() + i }
-
-  // No opening starts or ends on a day that nothing is known about, or runs through a missing one.
-  claim every opening in @openings {
-    @knows_minute(opening.first.number()) and @knows_minute(opening.last.number())
-  }
-  claim every day in @days {
-    if day.outlook is :missing {
-      every opening in @openings { not days.reaches(opening, day.date) }
-    }
-  }
-
-// Whether the minute with this number is on one of the forecast's days, and that isn't missing.
-spec fn Forecast.knows_minute(self, number: Int) -> Bool { days.is_known(@days, number) }
+  claim days.are_consecutive(@days)
+  claim days.are_on_known_days(@openings, @days)
 
 // Whether the opening starts at 00:00 only because nothing is known about the day before, which is
 // missing or outside the range. The band may really have opened earlier.
 pub fn Forecast.may_start_earlier(self, opening: Opening) -> Bool {
   spec start = opening.first.number()
 
-  claim if @knows_minute(start) { result == not @knows_minute(start - 1) }
+  claim if is_known(@days, start) { result == not is_known(@days, start - 1) }
 
-  opening.first.minute == 0 and not @is_known(opening.first.date.plus_days(-1))
+  opening.first.minute == 0 and why_unknown(@days, opening.first.number() - 1) is not none
 }
 
 // The same for an opening that ends at 23:59, and the day after. The band may really stay open.
 pub fn Forecast.may_end_later(self, opening: Opening) -> Bool {
   spec end = opening.last.number()
 
-  claim if @knows_minute(end) { result == not @knows_minute(end + 1) }
+  claim if is_known(@days, end) { result == not is_known(@days, end + 1) }
 
-  opening.last.minute == minutes_per_day - 1 and not @is_known(opening.last.date.plus_days(1))
-}
-
-// The neighbor is none beyond the ends of the calendar.
-fn Forecast.is_known(self, neighbor: Date?) -> Bool {
-  date = neighbor else return false
-  first = @days.first() else return false
-  @days.get(time.days_between(first.date, date))?.outlook is some(:openings(_))
+  opening.last.minute == minutes_per_day - 1
+    and why_unknown(@days, opening.last.number() + 1) is not none
 }
 
 // The forecast by the days of a clock that's `offset` minutes ahead of UTC. It has each local date
@@ -241,7 +223,7 @@ pub fn search<E>(
   // A caller's release proves the claim about cut-off openings again, and is quicker for this.
   prove every forecast in found {
     every at: UtcMinute {
-      forecast.knows_minute(at.number())
+      is_known(forecast.days, at.number())
         == (first <= at.date <= last and lookup(at.date) is not none)
     }
   }

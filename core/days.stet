@@ -1,7 +1,7 @@
-// Lists a band's openings day by day.
+// Lists a band's openings day by day, and says which minutes those days know about.
 
 import time { Date }
-import ./minutes { UtcMinute }
+import ./minutes { UtcMinute, minutes_per_day }
 import ./openings { Opening, are_sorted_and_apart, covers }
 import ./readings { Reading }
 
@@ -11,6 +11,11 @@ import ./readings { Reading }
 pub type Outlook = missing | openings(List<Opening>)
 
 pub data Day { date: Date, outlook: Outlook }
+
+// Each date is the day after the one before.
+pub spec fn are_consecutive(days: [Day]) -> Bool {
+  every i, day in days { day.date.day_number() == days[0].date.day_number() + i }
+}
 
 // Whether the minute with this number is on one of the days.
 pub spec fn is_searched(days: [Day], number: Int) -> Bool {
@@ -24,9 +29,36 @@ pub spec fn is_known(days: [Day], number: Int) -> Bool {
   }
 }
 
+// A minute's UTC day is missing, or is outside the range.
+pub type UnknownReason = missing | not_searched
+
+// Returns none if the minute with this number is known. It may be beyond the calendar.
+pub fn why_unknown(days: [Day], number: Int) -> UnknownReason? {
+  proved require are_consecutive(days)
+
+  claim (result is none) == is_known(days, number)
+  claim (result is some(:not_searched)) == not is_searched(days, number)
+
+  first = days.first() else return :not_searched
+  position = number.floor_div(minutes_per_day) - first.date.day_number()
+  day = days.get(position) else return :not_searched
+  if day.outlook is :missing { :missing } else { none }
+}
+
 // Whether any of the opening's minutes is on this date.
 pub spec fn reaches(opening: Opening, date: Date) -> Bool {
   opening.first.date.day_number() <= date.day_number() <= opening.last.date.day_number()
+}
+
+// No opening starts or ends on a day that nothing is known about, or runs through a missing one.
+pub spec fn are_on_known_days(all: [Opening], days: [Day]) -> Bool {
+  every opening in all {
+    is_known(days, opening.first.number())
+      and is_known(days, opening.last.number())
+      and every day in days {
+        if day.outlook is :missing { not reaches(opening, day.date) }
+      }
+  }
 }
 
 // The day is missing, or else lists just those of all the openings that reach it, in order.
@@ -52,25 +84,16 @@ pub fn day_of(reading: Reading, all: [Opening]) -> Day {
   Day { date: reading.date, outlook: :openings(copy all[from..to]) }
 }
 
-// If each open minute is on a known day, each opening's ends are, and none reaches a missing day.
+// If each open minute is on a known day, so is each whole opening.
 pub proof fn openings_are_on_known_days(all: [Opening], days: [Day]) {
-  require are_sorted_and_apart(all)
-  require every i, day in days { day.date.day_number() == days[0].date.day_number() + i }
+  require are_sorted_and_apart(all), are_consecutive(days)
   require every at: UtcMinute {
     if covers(all, at) {
       any day in days { day.date == at.date and day.outlook is not :missing }
     }
   }
 
-  claim every opening in all {
-    is_known(days, opening.first.number()) and is_known(days, opening.last.number())
-  }
-
-  claim every day in days {
-    if day.outlook is :missing {
-      every opening in all { not reaches(opening, day.date) }
-    }
-  }
+  claim are_on_known_days(all, days)
 
   // An opening covers its ends, and the start of any later day that it reaches.
   prove every opening in all { covers(all, opening.first) and covers(all, opening.last) }
@@ -81,5 +104,17 @@ pub proof fn openings_are_on_known_days(all: [Opening], days: [Day]) {
           and covers(all, UtcMinute { date: day.date, minute: 0 })
       }
     }
+  }
+}
+
+// The same the other way round, for one minute of one opening.
+pub proof fn has_only_known_minutes(all: [Opening], days: [Day], opening: Opening, number: Int) {
+  require are_consecutive(days), are_on_known_days(all, days), all.has(opening)
+
+  claim if opening.first.number() <= number <= opening.last.number() { is_known(days, number) }
+
+  if opening.first.number() <= number <= opening.last.number() {
+    position = number.floor_div(24 * 60) - days[0].date.day_number()
+    prove days[position].outlook is not :missing
   }
 }

@@ -1,7 +1,10 @@
 // Lists a band's openings by the days of a local clock.
 
 import time { Date }
-import ./days { Day, is_known, is_searched }
+import ./days {
+  Day, UnknownReason, are_consecutive, are_on_known_days, has_only_known_minutes, is_known,
+  is_searched, why_unknown,
+}
 import ./local_times {
   LocalMinute, LocalOpening, UtcOffset, has_local_date, local_day_number, local_minute,
   local_opening,
@@ -19,9 +22,6 @@ pub type LocalOutlook =
 
 // The local minutes that nothing is known about, which include both `first` and `last`.
 pub data Unknown { first: MinuteOfDay, last: MinuteOfDay, reason: UnknownReason }
-
-// Their UTC day is missing, or is outside the range.
-pub type UnknownReason = missing | not_searched
 
 pub data LocalDay { date: Date, outlook: LocalOutlook }
 
@@ -110,20 +110,6 @@ pub spec fn have_the_dates_of(listed: [LocalDay], days: [Day], offset: UtcOffset
     }
 }
 
-spec fn are_consecutive(days: [Day]) -> Bool {
-  every i, day in days { day.date.day_number() == days[0].date.day_number() + i }
-}
-
-spec fn are_on_known_days(all: [Opening], days: [Day]) -> Bool {
-  every opening in all {
-    is_known(days, opening.first.number())
-      and is_known(days, opening.last.number())
-      and every day in days {
-        if day.outlook is :missing { not (opening.first.date <= day.date <= opening.last.date) }
-      }
-  }
-}
-
 spec fn have_local_dates(all: [Opening], offset: UtcOffset) -> Bool {
   every opening in all {
     has_local_date(opening.first.number(), offset) and has_local_date(opening.last.number(), offset)
@@ -169,7 +155,7 @@ pub fn list(days: [Day], all: [Opening], offset: UtcOffset) -> List<LocalDay> {
 }
 
 fn day_of(date: Date, days: [Day], all: [Opening], offset: UtcOffset) -> LocalDay {
-  proved require not days.is_empty(), are_consecutive(days), are_sorted_and_apart(all)
+  proved require are_consecutive(days), are_sorted_and_apart(all)
   proved require are_on_known_days(all, days)
 
   claim if have_local_dates(all, offset) { succeeds }
@@ -223,29 +209,6 @@ fn openings_on(date: Date, all: [Opening], offset: UtcOffset) -> List<LocalOpeni
 fn utc_span(date: Date, offset: UtcOffset) -> (Int, Int) {
   start = date.day_number() * minutes_per_day - offset
   (start, start + minutes_per_day - 1)
-}
-
-// Returns none if the UTC minute with this number is known.
-fn why_unknown(days: [Day], number: Int) -> UnknownReason? {
-  proved require not days.is_empty(), are_consecutive(days)
-
-  claim (result is none) == is_known(days, number)
-  claim (result is some(:not_searched)) == not is_searched(days, number)
-
-  position = number.floor_div(minutes_per_day) - days[0].date.day_number()
-  day = days.get(position) else return :not_searched
-  if day.outlook is :missing { :missing } else { none }
-}
-
-proof fn has_only_known_minutes(all: [Opening], days: [Day], opening: Opening, number: Int) {
-  require are_consecutive(days), are_on_known_days(all, days), all.has(opening)
-
-  claim if opening.first.number() <= number <= opening.last.number() { is_known(days, number) }
-
-  if opening.first.number() <= number <= opening.last.number() {
-    position = number.floor_div(24 * 60) - days[0].date.day_number()
-    prove days[position].outlook is not :missing
-  }
 }
 
 // A minute of a local day is known, and is open, exactly if the same minute of UTC is.
