@@ -17,7 +17,9 @@ import ./core/margins { Scores, margin_at, unusable }
 import ./core/minutes { minutes_per_day }
 import ./core/openings { are_sorted_and_apart, covers }
 import ./core/operators { are_free }
-import ./core/readings { Reading, are_consecutive, utc_minute }
+import ./core/readings {
+  Reading, are_consecutive, ask, have_indices_on, missing_dates, read_range, utc_minute,
+}
 import ./core/scan { is_open, is_usable }
 import ./core/slots { Slot }
 import ./core/trimming
@@ -40,6 +42,8 @@ pub type Limits = ionosphere.Limits
 pub type MinuteOfDay = minutes.MinuteOfDay
 pub type UtcMinute = minutes.UtcMinute
 pub type Opening = openings.Opening
+
+pub type BackwardDates = readings.BackwardDates
 
 pub type Day = days.Day
 pub type Outlook = days.Outlook
@@ -144,13 +148,6 @@ pub fn Forecast.local_days(self, offset: UtcOffset) -> List<LocalDay> fails Beyo
   local_days.list(@days, @openings, offset)
 }
 
-// The last date is before the first. An empty answer would look as if no band ever opened.
-pub data BackwardDates { first: Date, last: Date }
-
-pub BackwardDates is Shown {
-  fn text(self) -> Text { "the last date, {@last}, is before the first, {@first}" }
-}
-
 // Returns a forecast for each band, in the order given, from `first` through `last`.
 //
 // `lookup` returns a date's indices, or none if it has none. It's asked once for each date, in
@@ -207,33 +204,7 @@ pub fn search<E>(
 
   claim if succeeds { ask.calls.size == time.days_between(first, last) + 1 }
 
-  if last < first { fail BackwardDates { first, last } }
-  readings = first.through(last).map(date => ask(date, lookup))
-
-  // A date's reading is found by counting days. The proofs above are much quicker for knowing it.
-  prove every at: UtcMinute {
-    if first <= at.date <= last {
-      reading = readings[time.days_between(first, at.date)]
-      reading.date == at.date and reading.indices == lookup(at.date)
-    }
-  }
-
-  found = forecasts(path, readings, bands)
-
-  // A caller's release proves the claim about cut-off openings again, and is quicker for this.
-  prove every forecast in found {
-    every at: UtcMinute {
-      is_known(forecast.days, at.number())
-        == (first <= at.date <= last and lookup(at.date) is not none)
-    }
-  }
-
-  found
-}
-
-// A claim can't count a parameter's calls, so the lookup is always called through this.
-fn ask<E>(date: Date, lookup: readonly fn(Date) -> Indices? fails E) -> Reading fails E {
-  Reading { date, indices: lookup(date) }
+  forecasts(path, read_range(first, last, lookup), bands)
 }
 
 fn forecasts(path: RadioPath, readings: [Reading], bands: [Band]) -> List<Forecast> {
@@ -259,6 +230,12 @@ fn forecasts(path: RadioPath, readings: [Reading], bands: [Band]) -> List<Foreca
     }
   }
 
+  claim every forecast in result {
+    every at: UtcMinute {
+      is_known(forecast.days, at.number()) == have_indices_on(readings, at.date)
+    }
+  }
+
   found = scan.scan(path, readings, bands.map(band => band.frequency))
   List.filled_by(bands.size, i => forecast_of(bands[i], found[i], readings))
 }
@@ -266,9 +243,7 @@ fn forecasts(path: RadioPath, readings: [Reading], bands: [Band]) -> List<Foreca
 fn forecast_of(band: Band, found: [Opening], readings: [Reading]) -> Forecast {
   proved require are_consecutive(readings), are_sorted_and_apart(found)
   proved require every at: UtcMinute {
-    if covers(found, at) {
-      any reading in readings { reading.date == at.date and reading.indices is not none }
-    }
+    if covers(found, at) { have_indices_on(readings, at.date) }
   }
 
   claim result.band == band and result.openings == found and result.days.size == readings.size

@@ -53,8 +53,13 @@ pub fn plan<E>(
   request: Request,
   lookup: readonly fn(Date) -> Indices? fails E,
 ) -> Plan fails BackwardDates | E {
-  spec answers = first.through(last).map(date => Reading { date, indices: lookup(date) })
-  spec whole = Given { paths, readings: answers, bands, pair, request }
+  spec given = Given {
+    paths,
+    readings: first.through(last).map(date => Reading { date, indices: lookup(date) }),
+    bands,
+    pair,
+    request,
+  }
 
   claim succeeds == (first <= last and every date in first.through(last) { lookup(date) returns _ })
 
@@ -68,15 +73,18 @@ pub fn plan<E>(
       }
   }
 
+  // This hands on `suggest`'s claims, which are all that say that each suggestion has its whole
+  // stretch, all its backups and the right local times.
+  claim if succeeds { result.suggestions == suggest(given.trimmed()) }
+
   // Each suggestion is the best slot left, and there are fewer than were wanted only if none is.
-  claim if succeeds { result.suggestions == suggest(whole.trimmed()) }
-  claim if succeeds { whole.are_the_best(result.suggestions) } by { trimming_loses_nothing(whole) }
+  claim if succeeds { given.are_the_best(result.suggestions) } by { trimming_loses_nothing(given) }
 
   // Nobody is sent to a minute when an operator is busy, or that a search wouldn't show as open.
   claim if succeeds {
-    every found in result.suggestions { whole.can_use_all_of(found) }
+    every found in result.suggestions { given.can_use_all_of(found) }
   } by {
-    trimming_loses_nothing(whole)
+    trimming_loses_nothing(given)
   }
 
   // The lookup is asked once for each date, in order.
@@ -86,51 +94,12 @@ pub fn plan<E>(
 
   claim if succeeds { ask.calls.size == time.days_between(first, last) + 1 }
 
-  if last < first { fail BackwardDates { first, last } }
-  readings = first.through(last).map(date => ask(date, lookup))
-
-  prove every date: Date {
-    if first <= date <= last {
-      reading = readings[time.days_between(first, date)]
-      reading.date == date and reading.indices == lookup(date)
-    }
-  }
-
-  prove identical(readings, answers)
-
-  missing = missing_of(readings)
-
-  // These two halves are quicker to prove apart.
-  prove every date in missing { first <= date <= last and lookup(date) is none } by {
-    prove readings.has(Reading { date, indices: none })
-    prove first <= date <= last
-  }
-
-  prove every date: Date {
-    if first <= date <= last and lookup(date) is none { missing.has(date) }
-  } by {
-    prove readings[time.days_between(first, date)] == Reading { date, indices: none }
-  }
-
-  given = Given { paths, readings, bands, pair, request }
-  prove identical(given, whole)
+  readings = read_range(first, last, lookup)
+  missing = missing_dates(readings)
 
   // Scores take a byte for each path, band and minute, so each end's missing days are left out.
-  Plan { suggestions: suggest(given.trimmed()), missing }
-}
-
-fn missing_of(readings: [Reading]) -> List<Date> {
-  proved require are_consecutive(readings)
-
-  claim every date: Date {
-    result.has(date) == readings.has(Reading { date, indices: none })
-  }
-
-  claim every j in 0..result.size {
-    every i in 0..j { result[i] < result[j] }
-  }
-
-  readings.filter(reading => reading.indices is none).map(reading => reading.date)
+  trimmed = Given { paths, readings, bands, pair, request }.trimmed()
+  Plan { suggestions: suggest(trimmed), missing }
 }
 
 // All that the suggestions depend on, once the lookup has answered.

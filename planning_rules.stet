@@ -86,12 +86,12 @@ spec fn Given.are_the_best(self, suggestions: [Suggestion]) -> Bool {
     }
 }
 
-// It only differs from `whole` in leaving off the missing days at each end.
-spec fn Given.is_trimmed_from(self, whole: Given) -> Bool {
+// It only differs from `given` in leaving off the missing days at each end.
+spec fn Given.is_trimmed_from(self, given: Given) -> Bool {
   opaque
-  identical(self, Given { ..whole, readings: @readings })
-    and are_consecutive(whole.readings)
-    and trimming.is_trimmed_from(@readings, whole.readings)
+  identical(self, Given { ..given, readings: @readings })
+    and are_consecutive(given.readings)
+    and trimming.is_trimmed_from(@readings, given.readings)
 }
 
 // The table has each path's and band's margin in each minute of the range.

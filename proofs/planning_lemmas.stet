@@ -145,92 +145,92 @@ proof fn chosen_are_the_best(
 // Scores are only worked out for the trimmed range. These carry its rules over to the whole one.
 
 proof fn trimming_keeps_a_margin(
-  whole: Given,
+  given: Given,
   trimmed: Given,
   path: Size,
   band: Band,
   at: UtcMinute,
 ) {
-  require trimmed.is_trimmed_from(whole)
+  require trimmed.is_trimmed_from(given)
 
-  claim trimmed.margin_on(path, band, at) == whole.margin_on(path, band, at)
+  claim trimmed.margin_on(path, band, at) == given.margin_on(path, band, at)
 }
 
 proof fn trimming_keeps_a_slot(
-  whole: Given,
+  given: Given,
   trimmed: Given,
   path: Size,
   band: Band,
   first: UtcMinute,
   margin: Margin,
 ) {
-  require trimmed.is_trimmed_from(whole)
+  require trimmed.is_trimmed_from(given)
 
-  claim trimmed.keeps(path, band, first, margin) == whole.keeps(path, band, first, margin)
+  claim trimmed.keeps(path, band, first, margin) == given.keeps(path, band, first, margin)
 
   prove every at: UtcMinute {
-    trimmed.margin_on(path, band, at) == whole.margin_on(path, band, at)
+    trimmed.margin_on(path, band, at) == given.margin_on(path, band, at)
   } by {
-    trimming_keeps_a_margin(whole, trimmed, path, band, at)
+    trimming_keeps_a_margin(given, trimmed, path, band, at)
   }
 
   // A slot's last minute has a margin, so it's on a day that's kept.
-  if whole.keeps(path, band, first, margin) {
-    prove whole.margin_on(path, band, first) >= 0
-    last = utc_minute(whole.readings, whole.position_of(first) + whole.request.length - 1)
+  if given.keeps(path, band, first, margin) {
+    prove given.margin_on(path, band, first) >= 0
+    last = utc_minute(given.readings, given.position_of(first) + given.request.length - 1)
     prove trimmed.margin_on(path, band, last) >= 0
   }
 }
 
-proof fn trimming_keeps_the_best(whole: Given, trimmed: Given, suggestions: [Suggestion]) {
-  require trimmed.is_trimmed_from(whole), trimmed.are_the_best(suggestions)
+proof fn trimming_keeps_the_best(given: Given, trimmed: Given, suggestions: [Suggestion]) {
+  require trimmed.is_trimmed_from(given), trimmed.are_the_best(suggestions)
 
-  claim whole.are_the_best(suggestions)
+  claim given.are_the_best(suggestions)
 
   // Waiting for the prover to look inside these takes a long search, which callers would repeat.
   unfold trimmed.are_the_best(suggestions)
-  unfold whole.are_the_best(suggestions)
+  unfold given.are_the_best(suggestions)
 
-  prove trimmed.bands == whole.bands and trimmed.request == whole.request
+  prove trimmed.bands == given.bands and trimmed.request == given.request
 
   prove every found in suggestions {
-    whole.keeps(found.path, found.band, found.first, found.margin)
+    given.keeps(found.path, found.band, found.first, found.margin)
   } by {
-    trimming_keeps_a_slot(whole, trimmed, found.path, found.band, found.first, found.margin)
+    trimming_keeps_a_slot(given, trimmed, found.path, found.band, found.first, found.margin)
   }
 
-  prove every turn in 0..min(suggestions.size + 1, whole.request.wanted) {
+  prove every turn in 0..min(suggestions.size + 1, given.request.wanted) {
     every rival: Rival {
-      if whole.allows(rival, suggestions[..turn]) {
-        turn < suggestions.size and not rival.beats(suggestions[turn], whole.bands)
+      if given.allows(rival, suggestions[..turn]) {
+        turn < suggestions.size and not rival.beats(suggestions[turn], given.bands)
       }
     }
   } by {
-    band = whole.bands[rival.band]
-    trimming_keeps_a_slot(whole, trimmed, rival.path, band, rival.first, rival.margin)
+    band = given.bands[rival.band]
+    trimming_keeps_a_slot(given, trimmed, rival.path, band, rival.first, rival.margin)
     prove trimmed.allows(rival, suggestions[..turn])
   }
 }
 
-proof fn trimming_keeps_it_usable(whole: Given, trimmed: Given, found: Suggestion) {
-  require trimmed.is_trimmed_from(whole), trimmed.can_use_all_of(found)
+proof fn trimming_keeps_it_usable(given: Given, trimmed: Given, found: Suggestion) {
+  require trimmed.is_trimmed_from(given), trimmed.can_use_all_of(found)
 
-  claim whole.can_use_all_of(found)
+  claim given.can_use_all_of(found)
 }
 
 // What `suggest` finds in the trimmed range keeps the rules of the whole one.
-proof fn trimming_loses_nothing(whole: Given) {
-  require are_consecutive(whole.readings)
+proof fn trimming_loses_nothing(given: Given) {
+  require are_consecutive(given.readings)
 
-  claim if suggest(whole.trimmed()) returns suggestions {
-    whole.are_the_best(suggestions) and every found in suggestions { whole.can_use_all_of(found) }
+  claim if suggest(given.trimmed()) returns suggestions {
+    given.are_the_best(suggestions) and every found in suggestions { given.can_use_all_of(found) }
   }
 
-  trimmed = whole.trimmed()
+  trimmed = given.trimmed()
   if suggest(trimmed) returns suggestions {
-    trimming_keeps_the_best(whole, trimmed, suggestions)
-    prove every found in suggestions { whole.can_use_all_of(found) } by {
-      trimming_keeps_it_usable(whole, trimmed, found)
+    trimming_keeps_the_best(given, trimmed, suggestions)
+    prove every found in suggestions { given.can_use_all_of(found) } by {
+      trimming_keeps_it_usable(given, trimmed, found)
     }
   }
 }
