@@ -24,12 +24,12 @@ spec fn Given.can_use_all_of(self, found: Suggestion) -> Bool {
   }
 }
 
-// The margin in a minute, by its own date's indices. It's -1 outside the range.
+// The margin in a minute, by its own date's indices. It's `unusable` outside the range.
 spec fn Given.margin_on(self, path: Size, band: Band, at: UtcMinute) -> Int {
-  radio_path = @paths.get(path) else return -1
-  first = @readings.first() else return -1
-  reading = @readings.get(at.date.day_number() - first.date.day_number()) else return -1
-  margin_at(radio_path, band.frequency, @pair, reading.indices, at)
+  radio_path = @paths.get(path) else return unusable
+  first = @readings.first() else return unusable
+  reading = @readings.get(at.date.day_number() - first.date.day_number()) else return unusable
+  margin_at(radio_path, band.frequency, reading.indices, at, are_free(@pair, at))
 }
 
 // All the minutes of a contact from `first` are in the range, and have at least this margin.
@@ -97,15 +97,16 @@ spec fn Given.is_trimmed_from(self, given: Given) -> Bool {
 // The table has each path's and band's margin in each minute of the range.
 spec fn Given.has_scores(self, scores: Scores) -> Bool {
   are_consecutive(@readings)
-    and margins.has_shape(scores, @paths.size, @bands.size, @readings.size * minutes_per_day)
+    and scores.size == @paths.size
+    and margins.has_row_size(scores, @readings.size * minutes_per_day)
     and every path, rows in scores {
-      every band, row in rows {
+      rows.size == @bands.size and every band, row in rows {
         margins.is_row_of(row, @paths[path], @bands[band].frequency, @pair, @readings)
       }
     }
 }
 
-// A minute's position in a row of scores.
+// A minute's position in a row of scores. With no days, every minute is before the row's start.
 spec fn Given.position_of(self, at: UtcMinute) -> Int {
   first = @readings.first() else return -1
   at.number() - first.date.day_number() * minutes_per_day

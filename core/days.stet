@@ -19,13 +19,13 @@ pub spec fn are_consecutive(days: [Day]) -> Bool {
 
 // Whether the minute with this number is on one of the days.
 pub spec fn is_searched(days: [Day], number: Int) -> Bool {
-  any day in days { day.date.day_number() == number.floor_div(24 * 60) }
+  any day in days { day.date.day_number() == number.floor_div(minutes_per_day) }
 }
 
 // The same, on one that isn't missing.
 pub spec fn is_known(days: [Day], number: Int) -> Bool {
   any day in days {
-    day.outlook is not :missing and day.date.day_number() == number.floor_div(24 * 60)
+    day.outlook is not :missing and day.date.day_number() == number.floor_div(minutes_per_day)
   }
 }
 
@@ -114,7 +114,7 @@ pub proof fn has_only_known_minutes(all: [Opening], days: [Day], opening: Openin
   claim if opening.first.number() <= number <= opening.last.number() { is_known(days, number) }
 
   if opening.first.number() <= number <= opening.last.number() {
-    position = number.floor_div(24 * 60) - days[0].date.day_number()
+    position = number.floor_div(minutes_per_day) - days[0].date.day_number()
     prove days[position].outlook is not :missing
   }
 }

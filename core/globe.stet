@@ -5,6 +5,9 @@ import vectors { Vec3 }
 
 const earth_radius_km = 6371.0
 
+// The claims in this file write out 3,500 and 500 on purpose, and don't use the next two constants.
+// So a slip in either one fails a proof, where it would otherwise change the claims too.
+
 // A hop this long leaves the ground at about 1.5 degrees, which is as low as antennas reach.
 const longest_hop_km = 3500.0
 

@@ -86,7 +86,7 @@ pub spec fn LocalDay.shows_what_is_known(self, days: [Day], offset: UtcOffset) -
     @knows(minute) == is_known(days, @utc_number(minute, offset))
   })
     and if @outlook is :partial(_, unknown) {
-      @knows(0) != @knows(24 * 60 - 1) and every minute: MinuteOfDay {
+      @knows(0) != @knows(minutes_per_day - 1) and every minute: MinuteOfDay {
         if not @knows(minute) {
           (unknown.reason is :missing) == is_searched(days, @utc_number(minute, offset))
         }
@@ -106,7 +106,7 @@ pub spec fn have_the_dates_of(listed: [LocalDay], days: [Day], offset: UtcOffset
     and every i, day in listed {
       day.date.day_number() == listed[0].date.day_number() + i
         and (is_searched(days, day.utc_number(0, offset))
-          or is_searched(days, day.utc_number(24 * 60 - 1, offset)))
+          or is_searched(days, day.utc_number(minutes_per_day - 1, offset)))
     }
 }
 

@@ -35,11 +35,11 @@ pub LocalMinute is Shown {
 pub fn LocalMinute.clock(self) -> Text { clock_text(@minute) }
 
 // Minutes since the start of 1970 on the same clock, as `UtcMinute.number` is for UTC.
-pub spec fn LocalMinute.number(self) -> Int { @date.day_number() * 24 * 60 + @minute }
+pub spec fn LocalMinute.number(self) -> Int { @date.day_number() * minutes_per_day + @minute }
 
 // The day number of the local date at the UTC minute with this number.
 pub spec fn local_day_number(utc: Int, offset: UtcOffset) -> Int {
-  (utc + offset).floor_div(24 * 60)
+  (utc + offset).floor_div(minutes_per_day)
 }
 
 pub spec fn has_local_date(utc: Int, offset: UtcOffset) -> Bool {

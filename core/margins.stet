@@ -19,31 +19,31 @@ pub const unusable: Score = -1
 // The scores by path, then by band, and then by minutes since the start of the range.
 pub type Scores = List<List<List<Score>>>
 
-// There's a row of this many minutes for each path and band.
-pub spec fn has_shape(scores: Scores, paths: Int, bands: Int, minutes: Int) -> Bool {
-  scores.size == paths and every rows in scores {
-    rows.size == bands and every row in rows { row.size == minutes }
+// Every row of scores has this many minutes.
+pub spec fn has_row_size(scores: Scores, minutes: Int) -> Bool {
+  every rows in scores {
+    every row in rows { row.size == minutes }
   }
 }
 
-// The rule for a margin, in kilohertz. It's -1 if the band is closed.
+// The rule for a margin, in kilohertz. It's `unusable` if the band is closed.
 pub spec fn margin_within(limits: Limits, frequency: Megahertz) -> Int {
   above = frequency.units - limits.lowest.units
   below = limits.optimum.units - frequency.units
-  if above < 0 or below < 0 or frequency <= 0 { return -1 }
+  if above < 0 or below < 0 or frequency <= 0 { return unusable }
   (min(above, below) * 100).floor_div(frequency.units)
 }
 
-// The same in one minute. It's also -1 if the day has no indices, or an operator isn't free.
+// The same in one minute. It's also `unusable` if the day has no indices, or an operator is busy.
 pub spec fn margin_at(
   path: RadioPath,
   frequency: Megahertz,
-  pair: [Operator; 2],
   indices: Indices?,
   at: UtcMinute,
+  are_both_free: Bool,
 ) -> Int {
-  known = indices else return -1
-  if are_free(pair, at) { margin_within(limits_at(path, known, at), frequency) } else { -1 }
+  known = indices else return unusable
+  if are_both_free { margin_within(limits_at(path, known, at), frequency) } else { unusable }
 }
 
 // The row has the margin in each minute of the range.
@@ -56,7 +56,8 @@ pub spec fn is_row_of(
 ) -> Bool {
   row.size == readings.size * minutes_per_day and every minute, score in row {
     indices = readings[minute / minutes_per_day].indices
-    score == margin_at(path, frequency, pair, indices, utc_minute(readings, minute))
+    at = utc_minute(readings, minute)
+    score == margin_at(path, frequency, indices, at, are_free(pair, at))
   }
 }
 
@@ -68,9 +69,9 @@ pub fn scores_of(
 ) -> Scores {
   proved require are_consecutive(readings)
 
-  claim has_shape(result, paths.size, frequencies.size, readings.size * minutes_per_day)
+  claim result.size == paths.size and has_row_size(result, readings.size * minutes_per_day)
   claim every path, rows in result {
-    every band, row in rows {
+    rows.size == frequencies.size and every band, row in rows {
       is_row_of(row, paths[path], frequencies[band], pair, readings)
     }
   }
@@ -91,7 +92,9 @@ fn path_scores(
   claim result.size == frequencies.size
   claim every band, row in result {
     row.size == readings.size * minutes_per_day and every minute, score in row {
-      score == score_in(path, frequencies[band], shared_time, readings, minute)
+      indices = readings[minute / minutes_per_day].indices
+      at = utc_minute(readings, minute)
+      score == margin_at(path, frequencies[band], indices, at, shared_time.has(at))
     }
   }
 
@@ -99,11 +102,13 @@ fn path_scores(
   for minute in 0..readings.size * minutes_per_day {
     invariant every band, row in rows {
       row.size == readings.size * minutes_per_day and every other, score in row {
+        indices = readings[other / minutes_per_day].indices
+        at = utc_minute(readings, other)
         score
           == if other < minute {
-            score_in(path, frequencies[band], shared_time, readings, other)
+            margin_at(path, frequencies[band], indices, at, shared_time.has(at))
           } else {
-            -1
+            unusable
           }
       }
     }
@@ -115,20 +120,6 @@ fn path_scores(
   }
 
   rows
-}
-
-spec fn score_in(
-  path: RadioPath,
-  frequency: Megahertz,
-  shared_time: SharedTime,
-  readings: [Reading],
-  minute: Int,
-) -> Int {
-  if not (0 <= minute < readings.size * minutes_per_day) { return -1 }
-  reading = readings[minute / minutes_per_day]
-  at = UtcMinute { date: reading.date, minute: minute % minutes_per_day }
-  indices = reading.indices else return -1
-  if shared_time.has(at) { margin_within(limits_at(path, indices, at), frequency) } else { -1 }
 }
 
 fn score_minute(

@@ -24,6 +24,7 @@ pub fn clock_text(minute: MinuteOfDay) -> Text {
 // Minutes since the start of 1970. Midnight is no special case in this count, which is why an
 // opening runs straight through it.
 pub fn UtcMinute.number(self) -> Int {
+  // This ties `minutes_per_day` to the calendar, so other claims can rely on that constant.
   claim result * 60_000_000 == (@date.start_of_day() + @minute * 1m).micros()
 
   @date.day_number() * minutes_per_day + @minute

@@ -1,7 +1,7 @@
 // The runs of UTC minutes in which a band is open.
 
 import time
-import ./minutes { UtcMinute }
+import ./minutes { UtcMinute, minutes_per_day }
 
 // A run of open minutes, which includes both `first` and `last`. They may be on different days.
 pub data Opening { first: UtcMinute, last: UtcMinute }
@@ -12,8 +12,9 @@ pub Opening is Shown {
 
 // How many minutes the opening lasts.
 pub fn Opening.minutes(self) -> Int {
-  claim result
-    == time.days_between(@first.date, @last.date) * 24 * 60 + @last.minute - @first.minute + 1
+  spec days = time.days_between(@first.date, @last.date)
+
+  claim result == days * minutes_per_day + @last.minute - @first.minute + 1
 
   @last.number() - @first.number() + 1
 }

@@ -33,8 +33,9 @@ pub fn Operator.local_time(self, at: UtcMinute) -> LocalTime {
   spec number = at.number() + @offset
 
   // Minutes are numbered from the start of 1970, which was a Thursday.
-  claim result.minute == number.floor_mod(24 * 60)
-  claim Int(result.weekday) == (number.floor_div(24 * 60) + Int(Weekday.thursday)).floor_mod(7)
+  claim result.minute == number.floor_mod(minutes_per_day)
+  claim Int(result.weekday)
+    == (number.floor_div(minutes_per_day) + Int(Weekday.thursday)).floor_mod(7)
 
   @local_time_in(minute_of_week(at))
 }

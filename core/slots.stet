@@ -1,6 +1,6 @@
 // Chooses the best slots for a contact. Minutes are counted from the start of the range.
 
-import ./margins { Margin, Score, Scores, unusable }
+import ./margins { Margin, Score, Scores, has_row_size, unusable }
 
 pub type ContactMinutes = Int where 1 <= it <= 1440
 pub type GapMinutes = Int where 0 <= it <= 10_080
@@ -12,15 +12,15 @@ pub data Request { length: ContactMinutes, gap: GapMinutes, wanted: SuggestionCo
 // A path and a band, by their positions, that are usable for the whole of a contact from `start`.
 pub data Slot { path: Size, band: Size, start: Size, margin: Margin }
 
-// The lowest score in `length` minutes from `start`, or -1 if the row doesn't have them all.
+// The lowest score in `length` minutes from `start`, or `unusable` if the row lacks any of them.
 pub spec fn worst_in(row: [Score], start: Int, length: Int) -> Int {
-  claim -1 <= result <= 99
+  claim unusable <= result <= 99
   claim if 0 <= start and 1 <= length and start + length <= row.size {
     (every minute in start..start + length { result <= row[minute] })
       and any minute in start..start + length { result == row[minute] }
   }
 
-  if start < 0 or length < 1 or start + length > row.size { return -1 }
+  if start < 0 or length < 1 or start + length > row.size { return unusable }
   if length == 1 { return row[start] }
   min(worst_in(row, start, length - 1), Int(row[start + length - 1]))
 }
@@ -59,16 +59,9 @@ pub spec fn Slot.is_best_left(self, scores: Scores, earlier: [Slot], request: Re
   }
 }
 
-// Every row of scores has this many minutes.
-pub spec fn all_last(scores: Scores, minutes: Int) -> Bool {
-  every rows in scores {
-    every row in rows { row.size == minutes }
-  }
-}
-
 // The best slot, then the best that's far enough from it, and so on.
 pub fn choose(scores: Scores, minutes: Size, request: Request) -> List<Slot> {
-  proved require all_last(scores, minutes)
+  proved require has_row_size(scores, minutes)
 
   claim result.size <= request.wanted
   claim every i, slot in result { slot.is_best_left(scores, result[..i], request) }
@@ -106,7 +99,7 @@ fn best_slot_from(scores: Scores, start: Size, length: ContactMinutes) -> Slot {
   }
 
   proved require any rows in scores {
-    any row in rows { worst_in(row, start, length) >= 0 }
+    any row in rows { worst_in(row, start, length) > unusable }
   }
 
   claim result.start == start and result.is_in(scores, length)
@@ -122,7 +115,7 @@ fn best_slot_from(scores: Scores, start: Size, length: ContactMinutes) -> Slot {
   prove every path, rows in scores {
     every band, row in rows {
       margin = worst_in(row, start, length)
-      if margin >= 0 { found.has(Slot { path, band, start, margin }) }
+      if margin > unusable { found.has(Slot { path, band, start, margin }) }
     }
   }
 
@@ -145,14 +138,14 @@ spec fn is_best_from(score: Int, scores: [List<List<Score>>], start: Int, length
   (every rows in scores {
     every row in rows { worst_in(row, start, length) <= score }
   })
-    and (score == -1 or any rows in scores {
+    and (score == unusable or any rows in scores {
       any row in rows { worst_in(row, start, length) == score }
     })
 }
 
 // For each minute that a contact could start in, the best margin of any path and band.
 fn best_by_start(scores: Scores, minutes: Size, length: ContactMinutes) -> List<Score> {
-  proved require all_last(scores, minutes)
+  proved require has_row_size(scores, minutes)
 
   claim result.size == max(minutes - length + 1, 0)
   claim every start, score in result { is_best_from(score, scores, start, length) }

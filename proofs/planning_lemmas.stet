@@ -31,7 +31,8 @@ proof fn worst_is_what_it_keeps(given: Given, scores: Scores, rival: Rival) {
 }
 
 proof fn a_margin_is_usable(given: Given, offer: Offer) {
-  require are_consecutive(given.readings), given.margin_on(offer.path, offer.band, offer.at) >= 0
+  require are_consecutive(given.readings),
+    given.margin_on(offer.path, offer.band, offer.at) > unusable
 
   claim are_free(given.pair, offer.at) and offer.path < given.paths.size
   claim is_open(given.paths[offer.path], given.readings, offer.at, offer.band.frequency)
@@ -43,7 +44,7 @@ proof fn shown_is_usable(given: Given, scores: Scores, found: Suggestion, slot: 
   claim given.can_use_all_of(found)
 
   prove every at: UtcMinute {
-    if found.stretch.has(at) { given.margin_on(found.path, found.band, at) >= 0 }
+    if found.stretch.has(at) { given.margin_on(found.path, found.band, at) > unusable }
   } by {
     row_has_each_margin(given, scores, slot.path, slot.band, at)
   }
@@ -130,7 +131,7 @@ proof fn chosen_are_the_best(
       }
     }
   } by {
-    prove given.margin_on(rival.path, given.bands[rival.band], rival.first) >= 0
+    prove given.margin_on(rival.path, given.bands[rival.band], rival.first) > unusable
     worst_is_what_it_keeps(given, scores, rival)
     left_is_clear(given, rival.first, suggestions[..turn], chosen[..turn])
 
@@ -176,9 +177,9 @@ proof fn trimming_keeps_a_slot(
 
   // A slot's last minute has a margin, so it's on a day that's kept.
   if given.keeps(path, band, first, margin) {
-    prove given.margin_on(path, band, first) >= 0
+    prove given.margin_on(path, band, first) > unusable
     last = utc_minute(given.readings, given.position_of(first) + given.request.length - 1)
-    prove trimmed.margin_on(path, band, last) >= 0
+    prove trimmed.margin_on(path, band, last) > unusable
   }
 }
 
