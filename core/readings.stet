@@ -35,14 +35,8 @@ pub fn read_range<E>(
     identical(result, first.through(last).map(date => Reading { date, indices: lookup(date) }))
   }
 
-  // The rest follow from that, but a caller's release is much quicker for being told them.
-  claim if succeeds {
-    every reading: Reading {
-      result.has(reading)
-        == (first <= reading.date <= last and reading.indices == lookup(reading.date))
-    }
-  }
-
+  // This follows from that, but a search's proofs are much quicker for it. Add no more of the kind
+  // without running slow/release_callers.sh: one about `result.has` broke the release of a plan.
   claim if succeeds {
     every date: Date {
       have_indices_on(result, date) == (first <= date <= last and lookup(date) is not none)
