@@ -306,7 +306,7 @@ Of a plan:
 
 ### Where the proofs stop
 - They take your lookup to give the same answer whenever it's asked for a date, as a table in memory does. They don't cover one that reads a file, though its answers go through the same code.
-- Some are only proved for a lookup that reads a Map (proved.stet): that a call ends, where it can panic, how often it asks, that a plan agrees with a search, and that missing days at its ends change no suggestion. Your own lookup may hang or panic by itself.
+- Some are only proved for a lookup that reads a Map (guarantees/): that a call ends, where it can panic, how often it asks, that a plan agrees with a search, and that missing days at its ends change no suggestion. Your own lookup may hang or panic by itself.
 - They leave out running out of memory, which is a panic too. A plan on ten bands and both routes needs about 12 MB for each year from its first day with indices to its last, even where the days between are missing.
 - The rules about answers say nothing of a call that panics.
 

@@ -24,7 +24,7 @@ import ./core/scan { is_open, is_usable }
 import ./core/slots { Slot }
 import ./core/trimming
 
-part planning, planning_rules, proofs/planning_lemmas
+part planning, planning_terms, proofs/planning_lemmas
 
 pub type Latitude = globe.Latitude
 pub type Longitude = globe.Longitude

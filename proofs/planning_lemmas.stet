@@ -1,3 +1,6 @@
+// Steps toward the claims in planning.stet. They promise nothing of their own, so a reader can skip
+// them.
+//
 // Slots are chosen from a table of scores, by minutes since the start of the range. These lemmas
 // carry what's proved of them over to the paths, bands and calendar that a caller gave.
 

@@ -15,8 +15,10 @@ trap 'rm -rf "$folder"' EXIT
 # the gate's callers add a copy without that line, which leaves them the same claims to prove.
 use_quick_copy() {
   added=$folder/copy
-  mkdir -p "$added/core" "$added/proofs"
-  for file in *.stet core/*.stet proofs/*.stet; do sed '/^must /d' "$file" > "$added/$file"; done
+  mkdir -p "$added/core" "$added/guarantees" "$added/proofs"
+  for file in *.stet core/*.stet guarantees/*.stet proofs/*.stet; do
+    sed '/^must /d' "$file" > "$added/$file"
+  done
 }
 
 # Prints README.md's code block of the kind $1 that has the number $2, from 1.

@@ -1,4 +1,5 @@
-// The terms that a plan's claims are written in. None of this runs.
+// The terms that a plan's claims are written in, so read these to see what those promise. None of
+// this runs.
 
 part of bandwindow
 
