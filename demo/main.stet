@@ -1,5 +1,5 @@
-// A program that uses the package. It plans four days of contacts from London to New York, with a
-// table of indices that has a gap in it.
+// A program that uses the package. It searches four days from London to New York, with a table of
+// indices that has a gap in it, and charts each band's openings hour by hour.
 
 import bandwindow { Forecast, Indices, Opening, Place, RadioPath }
 import time { Date }
