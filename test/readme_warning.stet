@@ -33,7 +33,7 @@ fn main() -> u8 {
   ) else panic("some band opens")
 
   readme = io.read("README.md").utf8_lossy()
-  (top, _) = readme.cut_text("\n## Using it")
+  (top, some(_)) = readme.cut_text("\n## Running a search") else panic("that heading has gone")
   left_out = [
     "can show the upper bands as closed when they're open",
     "New York through 2027, with a flux of 203 and an A index of 0",
