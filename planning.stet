@@ -144,7 +144,10 @@ internal fn suggest(given: Given) -> List<Suggestion> {
 
   scores = given.scores()
   chosen = slots.choose(scores, given.readings.size * minutes_per_day, given.request)
-  suggestions = chosen.map(slot => suggestion_of(given, scores, slot))
+
+  // Don't shorten this to `chosen.map`. The package's own proofs would pass, but for some lookups a
+  // caller's release then can't prove `suggestion_of`'s `proved require`.
+  suggestions = List.filled_by(chosen.size, i => suggestion_of(given, scores, chosen[i]))
 
   prove given.show_all(suggestions, chosen, scores)
   prove every i, found in suggestions { given.can_use_all_of(found) } by {

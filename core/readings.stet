@@ -35,8 +35,7 @@ pub fn read_range<E>(
     identical(result, first.through(last).map(date => Reading { date, indices: lookup(date) }))
   }
 
-  // This follows from that, but a search's proofs are much quicker for it. Add no more of the kind
-  // without running slow/release_callers.sh: one about `result.has` broke the release of a plan.
+  // This follows from that, but a search's proofs are much quicker for it.
   claim if succeeds {
     every date: Date {
       have_indices_on(result, date) == (first <= date <= last and lookup(date) is not none)

@@ -19,6 +19,7 @@ done
 releases
 
 releases_search_of_no_bands
+releases_plan_of_fixed_indices
 
 # The proofs are made again for each lookup, so these have one that reads files and can fail.
 releases_call search_files \

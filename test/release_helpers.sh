@@ -100,3 +100,10 @@ END
 releases_search_of_no_bands() {
   releases_call no_bands 'bandwindow.search(path, today, today, [], _ => none).size' 0
 }
+
+# A lookup that always has indices leads a caller's proofs another way than README.md's Map does.
+releases_plan_of_fixed_indices() {
+  lookup='_ => Indices { solar_flux: 150, a_index: 7 }'
+  releases_call plan_fixed \
+    "bandwindow.plan([path], today, today, [], [idle, idle], request, $lookup).missing.size" 0
+}

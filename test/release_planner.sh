@@ -1,6 +1,8 @@
 #!/bin/sh
-# Releases README.md's plan. It's apart from the searches so that each script takes under a minute.
+# Releases README.md's plan, and one with fixed indices. They're apart from the searches so that each
+# script takes under a minute.
 . test/release_helpers.sh
 
 use_quick_copy
 releases_example 3
+releases_plan_of_fixed_indices
