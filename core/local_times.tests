@@ -1,6 +1,6 @@
 import /tests/fixtures { utc }
 
-fn local_text(offset: UtcOffset, date: Str, minute: MinuteOfDay) -> Text {
+fn local_text(offset: UtcOffset, date: Text, minute: MinuteOfDay) -> Text {
   "{local_minute(utc(date, minute), offset)}"
 }
 

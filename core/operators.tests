@@ -1,6 +1,6 @@
 import /tests/fixtures { always_free, day, utc }
 
-fn local_text(offset: UtcOffset, date: Str, minute: MinuteOfDay) -> Text {
+fn local_text(offset: UtcOffset, date: Text, minute: MinuteOfDay) -> Text {
   "{Operator { offset, free: [] }.local_time(utc(date, minute))}"
 }
 

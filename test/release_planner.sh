@@ -1,6 +1,6 @@
 #!/bin/sh
-# Releases README.md's plan, and one with fixed indices. They're apart from the searches so that each
-# script takes under a minute.
+# Releases README.md's plan, and one with fixed indices. They're apart from the searches so that
+# each script takes under a minute.
 . test/release_helpers.sh
 
 use_quick_copy

@@ -1,7 +1,8 @@
 // The places, indices and operators that the tests and scripts share.
 //
 // It only uses the package's public names, so a test that imports it still sees what a caller sees.
-// It isn't a .tests file, because the scripts in test/ couldn't import one.
+// It isn't a .tests file, because the scripts in test/ couldn't import one. So its functions
+// take a Text, since `stet test --thorough` would take a Str for outside input, and damage it.
 
 import bandwindow {
   FreeSpan, Indices, MinuteOfDay, Operator, Place, RadioPath, UtcMinute, UtcOffset, Weekday,
@@ -27,19 +28,19 @@ pub type Kilohertz = Int where 1400 <= it <= 30_000
 // The failure of a lookup that can't read its table.
 pub data Unreadable { date: Date }
 
-pub fn day(date: Str) -> Date { Date.parse(date) else panic("that's a date") }
+pub fn day(date: Text) -> Date { Date.parse(date) else panic("that's a date") }
 
 // A date in January 2027. The 8th is a Friday.
 pub fn january(number: time.Day) -> Date { Date { year: 2027, month: 1, day: number } }
 
-pub fn utc(date: Str, minute: MinuteOfDay) -> UtcMinute { UtcMinute { date: day(date), minute } }
+pub fn utc(date: Text, minute: MinuteOfDay) -> UtcMinute { UtcMinute { date: day(date), minute } }
 
 // A span's ends are written as on a clock, as in "19:30".
-pub fn span(weekday: Weekday, first: Str, last: Str) -> FreeSpan {
+pub fn span(weekday: Weekday, first: Text, last: Text) -> FreeSpan {
   FreeSpan { weekday, first: minute_of(first), last: minute_of(last) }
 }
 
-pub fn free_daily(offset: UtcOffset, first: Str, last: Str) -> Operator {
+pub fn free_daily(offset: UtcOffset, first: Text, last: Text) -> Operator {
   Operator { offset, free: Weekday.all.map(weekday => span(weekday, first, last)) }
 }
 
@@ -56,6 +57,6 @@ pub fn readme_pair() -> [Operator; 2] {
 }
 
 fn minute_of(clock: Str) -> MinuteOfDay {
-  [hours, minutes] = clock.split(':').filter_map(part => part.to_int()) else panic("that's a time")
-  hours * 60 + minutes
+  parsed = time.TimeOfDay.parse(clock) else panic("that's a time")
+  Int(parsed.hour) * 60 + parsed.minute
 }
